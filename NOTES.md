@@ -1,0 +1,19 @@
+# Notes
+
+## Open questions
+SPEC.md is a brief, so these were decided here. The owner may want them otherwise.
+
+- **What is birth order?** It's taken as the order within one delivery, so a single child is 1. Forms with different orders are never suspected of being one birth, even from different offices. So a second report with the wrong order gets a number of its own, until a registrar links it.
+- **What makes a suspected duplicate?** The same birth order, and either a parent in common with dates at most 180 days apart, or the same date and place with no parent to tell the two apart. A second report whose year is wrong looks like a sibling, and gets a number.
+- **What about a second report from the same office?** It's held too, since it may be a twin whose order was mistyped.
+- **Who may send what?** Each office and each registrar has a token. Datagrams aren't encrypted, so real records would need a private network.
+- **What does a number look like?** A ten-digit serial and a check digit. It holds no date or place, since those can be corrected. Serials count up, so a desk that's restored from an old copy of its data would issue some of them again.
+
+## Rules that must always hold
+1. Sending the same request again never creates another number or changes anything, however late it arrives, and even after a restart.
+2. What the desk has told an office is never lost in a crash.
+3. Twins with different birth orders never share a number.
+4. A suspected duplicate gets no number until a registrar decides, and only a registrar can merge it.
+5. A number belongs to one form for ever, and a form never gets a second number of its own.
+6. A number with one wrong digit, or two neighboring digits swapped, is never taken for another.
+7. An office can read and change only its own forms, and can't decide a review.
