@@ -1,0 +1,70 @@
+// Reads datagrams and words the replies. README.md describes the protocol.
+import time
+import ./birth { Birth, BirthOrder, Code, Parent }
+import ./state { Form, FormId, FormNumber }
+
+// This fits in one packet on any link that can carry IPv6.
+pub const max_datagram_size = 1200
+
+// The client chooses the tag and the reply repeats it, so that a late reply isn't taken for the
+// answer to another request.
+pub data Envelope { tag: Str, words: List<Str> }
+
+pub type Request = register(FormId, Birth)
+
+// Says which part of a request couldn't be read.
+pub type Malformed =
+  | bad_request
+  | bad_office
+  | bad_form
+  | bad_date
+  | bad_place
+  | bad_parent
+  | bad_order
+
+// Returns none if the datagram isn't meant for this server.
+pub fn open(datagram: [u8]) -> Envelope? {
+  words = (try datagram.utf8()).words().list()
+  [tag, "REGISTER", ..] = words[..] else return none
+  if not is_tag(tag) { return none }
+  Envelope { tag, words: copy words[1..] }
+}
+
+fn is_tag(word: Str) -> Bool { word.size <= 32 and word.bytes.all(c => c is '!'..='~') }
+
+pub fn parse(words: [Str]) -> Request fails Malformed {
+  match words {
+    ["REGISTER", office, form, ..] => :register(parse_id(office, form), parse_birth(words[3..]))
+    else => fail :bad_request
+  }
+}
+
+fn parse_id(office: Str, form: Str) -> FormId fails Malformed {
+  code = Code.of(office.lower_ascii()) else fail :bad_office
+  number = form.parse_digits(10) else fail :bad_form
+  (code, FormNumber(number))
+}
+
+fn parse_birth(words: [Str]) -> Birth fails Malformed {
+  [date, place, mother, father, order] = words else fail :bad_request
+  birth = Birth {
+    date: time.Date.parse(date) else fail :bad_date,
+    place: Code.of(place.lower_ascii()) else fail :bad_place,
+    mother: parse_parent(mother),
+    father: parse_parent(father),
+    order: parse_order(order) else fail :bad_order,
+  }
+
+  if birth.mother is not none and birth.mother == birth.father { fail :bad_parent }
+  birth
+}
+
+fn parse_parent(word: Str) -> Parent? fails Malformed {
+  if word == "-" { return none }
+  parent = Parent.of(word.lower_ascii()) else fail :bad_parent
+  parent
+}
+
+fn parse_order(word: Str) -> BirthOrder? { BirthOrder.of(try word.parse_digits(10)) }
+
+pub fn describe(id: FormId, form: Form) -> Text { "ISSUED {id.0} {id.1} {form.serial}" }

@@ -1,0 +1,19 @@
+fn read(line: Str) -> Request { parse(line.words().list()) }
+
+test "a malformed request says which part is wrong" {
+  expect read("REGISTER savar 1 2027-01-03 savar m1 f1") fails :bad_request
+  expect read("REGISTER savar 1 2027-01-03 savar m1 f1 1 1") fails :bad_request
+  expect read("REGISTER sa/var 1 2027-01-03 savar m1 f1 1") fails :bad_office
+  expect read("REGISTER savar -1 2027-01-03 savar m1 f1 1") fails :bad_form
+  expect read("REGISTER savar {"9".repeat(19)} 2027-01-03 savar m1 f1 1") fails :bad_form
+  expect read("REGISTER savar 1 2027-02-29 savar m1 f1 1") fails :bad_date
+  expect read("REGISTER savar 1 2027-01-03 {"s".repeat(33)} m1 f1 1") fails :bad_place
+  expect read("REGISTER savar 1 2027-01-03 savar m-1 f1 1") fails :bad_parent
+  expect read("REGISTER savar 1 2027-01-03 savar m1 M1 1") fails :bad_parent
+  expect read("REGISTER savar 1 2027-01-03 savar m1 f1 {each(0, 100)}") fails :bad_order
+}
+
+test "a dash stands for a parent who isn't known" {
+  expect read("REGISTER savar 1 2027-01-03 savar - - 1")
+    is :register(_, Birth { mother: none, father: none, .. })
+}
