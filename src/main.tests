@@ -12,6 +12,10 @@ const rina = "2027-01-03 savar m1 f1 1"
 const rinas_twin = "2027-01-03 savar m1 f1 2"
 const karim = "2026-11-20 teknaf m2 f2 1"
 
+// The numbers that a new desk issues.
+const first = "10000000016"
+const second = "10000000027"
+
 fn with_server(scenario: fn()) {
   scenarios.run(main, settings: ["--listen", "127.0.0.1:8090", "--data", "data"], scenario)
 }
@@ -30,7 +34,7 @@ fn send(link: Str, request: Str) -> Text {
 test "a retransmission gets the same number, even after a restart" {
   with_server(() => {
     for _ in 0..2 {
-      expect send("savar", "REGISTER savar 17 {rina}") == "ISSUED savar 17 1"
+      expect send("savar", "REGISTER savar 17 {rina}") == "ISSUED savar 17 {first}"
     }
 
     match each("kill", "power", "term") {
@@ -40,8 +44,8 @@ test "a retransmission gets the same number, even after a restart" {
     }
 
     start([])
-    expect send("savar", "REGISTER savar 17 {rina}") == "ISSUED savar 17 1"
-    expect send("savar", "REGISTER savar 18 {karim}") == "ISSUED savar 18 2"
+    expect send("savar", "REGISTER savar 17 {rina}") == "ISSUED savar 17 {first}"
+    expect send("savar", "REGISTER savar 18 {karim}") == "ISSUED savar 18 {second}"
   })
 }
 
@@ -51,17 +55,18 @@ test "copies of a form that arrive together get one number" {
       tasks.map_index(3, i => send("link-{i}", "REGISTER savar 17 {rina}"))
     })
 
-    for reply in replies { expect reply == "ISSUED savar 17 1" }
+    for reply in replies { expect reply == "ISSUED savar 17 {first}" }
 
-    expect send("savar", "REGISTER savar 18 {rinas_twin}") == "ISSUED savar 18 2"
+    expect send("savar", "REGISTER savar 18 {rinas_twin}") == "ISSUED savar 18 {second}"
   })
 }
 
 test "a form's number can't be used for other details, but their spelling may differ" {
   with_server(() => {
-    expect send("savar", "REGISTER savar 17 {rina}") == "ISSUED savar 17 1"
+    expect send("savar", "REGISTER savar 17 {rina}") == "ISSUED savar 17 {first}"
     expect send("savar", "REGISTER savar 17 {rinas_twin}") == "ERR form_in_use"
-    expect send("savar", "REGISTER  Savar 017 2027-01-03 SAVAR M1 F1 01\r\n") == "ISSUED savar 17 1"
+    expect send("savar", "REGISTER  Savar 017 2027-01-03 SAVAR M1 F1 01\r\n")
+      == "ISSUED savar 17 {first}"
   })
 }
 
@@ -79,7 +84,7 @@ test "a form that can't be saved gets no number until it can" {
     set_disk_fault(:full)
     expect send("savar", "REGISTER savar 17 {rina}") == "ERR try_again"
     set_disk_fault(:ok)
-    expect send("savar", "REGISTER savar 17 {rina}") == "ISSUED savar 17 1"
+    expect send("savar", "REGISTER savar 17 {rina}") == "ISSUED savar 17 {first}"
   })
 }
 
@@ -94,7 +99,7 @@ test "a shutdown answers a request that has begun" {
         send_sigterm()
       },
     )
-    expect reply == "ISSUED savar 17 1"
+    expect reply == "ISSUED savar 17 {first}"
     expect since.exit_codes() == [0]
   })
 }

@@ -1,6 +1,7 @@
 // Reads datagrams and words the replies. README.md describes the protocol.
 import time
 import ./birth { Birth, BirthOrder, Code, Parent }
+import ./number
 import ./state { Form, FormId, FormNumber }
 
 // This fits in one packet on any link that can carry IPv6.
@@ -41,8 +42,7 @@ pub fn parse(words: [Str]) -> Request fails Malformed {
 
 fn parse_id(office: Str, form: Str) -> FormId fails Malformed {
   code = Code.of(office.lower_ascii()) else fail :bad_office
-  number = form.parse_digits(10) else fail :bad_form
-  (code, FormNumber(number))
+  (code, FormNumber(form.parse_digits(10) else fail :bad_form))
 }
 
 fn parse_birth(words: [Str]) -> Birth fails Malformed {
@@ -67,4 +67,6 @@ fn parse_parent(word: Str) -> Parent? fails Malformed {
 
 fn parse_order(word: Str) -> BirthOrder? { BirthOrder.of(try word.parse_digits(10)) }
 
-pub fn describe(id: FormId, form: Form) -> Text { "ISSUED {id.0} {id.1} {form.serial}" }
+pub fn describe(id: FormId, form: Form) -> Text {
+  "ISSUED {id.0} {id.1} {number.format(form.serial)}"
+}

@@ -2,11 +2,12 @@
 import server/saved_state
 import server/store
 import ./birth { Birth, Code }
+import ./number { Serial }
 
 pub type FormNumber = Int where 0 <= it
 pub type FormId = (Code, FormNumber)  // Each office numbers its own forms.
 
-pub data Form { birth: Birth, serial: Int }
+pub data Form { birth: Birth, serial: Serial }
 
 pub type State { pub readonly forms: store.Table<FormId, Form> = store.Table() }
 
@@ -15,7 +16,7 @@ pub State is store.Tables
 pub const database = saved_state.Database<State>.new()
 
 // Why a request changed nothing.
-pub type Refusal = form_in_use
+pub type Refusal = form_in_use | full
 
 pub State is saved_state.Stored {
   fn rules(before: State, after: State, edit tx: saved_state.Tx) {
@@ -30,7 +31,8 @@ pub fn State.register(edit self, id: FormId, birth: Birth) -> Form fails Refusal
     return form
   }
 
-  form = Form { birth, serial: @forms.size() + 1 }
+  serial = Serial.of(number.first_serial + @forms.size()) else fail :full
+  form = Form { birth, serial }
   @forms.insert(id, form)
   form
 }
