@@ -1,13 +1,18 @@
 // Answers one datagram. A change gets its reply only once it's on disk.
 import error
 import server/rules
+import ./access { Caller, Staff }
 import ./protocol { Malformed, Request }
 import ./state { Refusal, database }
 
 // Returns none if the datagram gets no reply.
-pub fn respond(datagram: [u8]) -> Text? {
+pub fn respond(staff: Staff, datagram: [u8]) -> Text? {
   envelope = try protocol.open(datagram)
-  answer = run(protocol.parse(envelope.words)) catch e {
+
+  // This is shorter than the datagram, so a forged sender can't use it to amplify a flood.
+  caller = staff.identify(envelope.token) else return "{envelope.tag} ERR denied\n"
+
+  answer = run(caller, protocol.parse(envelope.words)) catch e {
     match e {
       Malformed(part) => "ERR {part.name}"
       Refusal(reason) => "ERR {reason.name}"
@@ -22,7 +27,14 @@ pub fn respond(datagram: [u8]) -> Text? {
   "{envelope.tag} {answer}\n"
 }
 
-fn run(request: Request) -> Text {
+fn is_allowed(caller: Caller, request: Request) -> Bool {
+  match request {
+    :register(id, _) => caller == :office(id.0)
+  }
+}
+
+fn run(caller: Caller, request: Request) -> Text {
+  if not is_allowed(caller, request) { return "ERR denied" }
   match request {
     :register(id, birth) => {
       form = database.change(rules.no_caller(), (state, _) => state.register(id, birth))

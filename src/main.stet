@@ -1,4 +1,4 @@
-// birth-desk --listen HOST:PORT --data FOLDER
+// OFFICES=NAME:TOKEN,… REGISTRARS=NAME:TOKEN,… birth-desk --listen HOST:PORT --data FOLDER
 //
 // Issues birth registration numbers over UDP. README.md describes the protocol.
 import cli
@@ -8,6 +8,7 @@ import serving
 import system
 import tasks
 import server/saved_state
+import ./access { Staff }
 import ./desk
 import ./protocol
 import ./state { database }
@@ -32,31 +33,31 @@ fn next_datagram(socket: net.Socket) -> tasks.Next<Datagram> {
   }
 }
 
-fn answer(socket: net.Socket, datagram: Datagram) {
-  reply = desk.respond(datagram.bytes) else return
+fn answer(socket: net.Socket, staff: Staff, datagram: Datagram) {
+  reply = desk.respond(staff, datagram.bytes) else return
 
   // A reply that can't be sent is like one that's lost on the way.
   _ = Udp.reply(socket, datagram.sender, reply)
 }
 
 // Gives each datagram a task of its own. Once it's canceled, it finishes those that have begun.
-fn answer_all(socket: net.Socket) {
+fn answer_all(socket: net.Socket, staff: Staff) {
   tasks.workers<Datagram>(
     max_tasks: max_requests_at_once,
     limits: tasks.request_limits,
     () => next_datagram(socket),
-    datagram => tasks.uncanceled(request_timeout, () => answer(socket, datagram)),
+    datagram => tasks.uncanceled(request_timeout, () => answer(socket, staff, datagram)),
   )
   if not tasks.is_canceled() { fail error.other("the socket failed") }
 }
 
 // Returns after SIGTERM.
-fn serve(address: net.Address) {
+fn serve(address: net.Address, staff: Staff) {
   _serving = serving.begin()
   socket = net.listen_udp(address.host, address.port)
   port = LocalPort.of_socket(socket) else fail error.other("the socket has no port")
   Console.line("listening on {address.line_with_port(port)}")
-  tasks.cancel_when(() => answer_all(socket), () => { _ = Signal.wait_for_term() })
+  tasks.cancel_when(() => answer_all(socket, staff), () => { _ = Signal.wait_for_term() })
 }
 
 // The exit code is 2 for a bad setting, 3 if the data is in use, 4 if it's damaged, and 1 for any
@@ -64,7 +65,8 @@ fn serve(address: net.Address) {
 fn main() {
   system.private_file_modes()  // so that this machine's other users can't read the register
   options = cli.read<Options>("birth-desk")
+  staff = Staff.from_env()
   with saved_state.Store = database.open_in(options.data.path()) {
-    database.upkeep().run(() => serve(options.listen))
+    database.upkeep().run(() => serve(options.listen, staff))
   }
 }

@@ -16,8 +16,19 @@ const karim = "2026-11-20 teknaf m2 f2 1"
 const first = "10000000016"
 const second = "10000000027"
 
+fn token(name: Str) -> Text { "{name}-0123456789abcdef" }
+
+// Savar and Teknaf are offices, and Nasrin and Habib are registrars.
 fn with_server(scenario: fn()) {
-  scenarios.run(main, settings: ["--listen", "127.0.0.1:8090", "--data", "data"], scenario)
+  settings: List<Text> = [
+    "OFFICES=savar:{token("savar")},teknaf:{token("teknaf")}",
+    "REGISTRARS=nasrin:{token("nasrin")},habib:{token("habib")}",
+    "--listen",
+    "127.0.0.1:8090",
+    "--data",
+    "data",
+  ]
+  scenarios.run(main, settings: settings, scenario)
 }
 
 // Sends a datagram from the named link, and returns the reply, which is empty if there's none.
@@ -26,9 +37,9 @@ fn exchange(link: Str, datagram: [u8]) -> Text {
   write_bytes(link, datagram, 10s).bytes().utf8_lossy()
 }
 
-// The same for a request, whose tag it adds and removes.
-fn send(link: Str, request: Str) -> Text {
-  exchange(link, "t {request}").trim_prefix("t ").trim_end()
+// Sends a request with the caller's token, and returns the reply without its tag.
+fn send(caller: Str, request: Str, link: Int = 0) -> Text {
+  exchange("{caller}-{link}", "t {token(caller)} {request}").trim_prefix("t ").trim_end()
 }
 
 test "a retransmission gets the same number, even after a restart" {
@@ -52,7 +63,7 @@ test "a retransmission gets the same number, even after a restart" {
 test "copies of a form that arrive together get one number" {
   with_server(() => {
     replies = simulate(only: [], () => {
-      tasks.map_index(3, i => send("link-{i}", "REGISTER savar 17 {rina}"))
+      tasks.map_index(3, i => send("savar", "REGISTER savar 17 {rina}", link: i))
     })
 
     for reply in replies { expect reply == "ISSUED savar 17 {first}" }
@@ -72,10 +83,10 @@ test "a form's number can't be used for other details, but their spelling may di
 
 test "a reply has its request's tag, and other datagrams get none" {
   with_server(() => {
-    expect exchange("savar", "a-41 REGISTER savar") == "a-41 ERR bad_request\n"
+    expect exchange("savar", "a-41 {token("savar")} REGISTER savar") == "a-41 ERR bad_request\n"
     expect exchange("savar", "a-41 ERR bad_request\n") == ""
     expect exchange("savar", [0xff, 0, 1]) == ""
-    expect exchange("savar", "t REGISTER savar 17 {rina}".pad_end(1201)) == ""
+    expect exchange("savar", "t {token("savar")} REGISTER savar 17 {rina}".pad_end(1201)) == ""
   })
 }
 
@@ -101,5 +112,33 @@ test "a shutdown answers a request that has begun" {
     )
     expect reply == "ISSUED savar 17 {first}"
     expect since.exit_codes() == [0]
+  })
+}
+
+test "only an office's own token files its forms" {
+  with_server(() => {
+    for caller in ["teknaf", "nasrin", "stranger"] {
+      expect send(caller, "REGISTER savar 17 {karim}") == "ERR denied"
+    }
+
+    expect send("savar", "REGISTER savar 17 {rina}") == "ISSUED savar 17 {first}"
+    expect send("teknaf", "REGISTER savar 17 {rina}") == "ERR denied"
+    expect send("teknaf", "REGISTER teknaf 17 {karim}") == "ISSUED teknaf 17 {second}"
+  })
+}
+
+test "a stranger never gets more bytes than they sent" {
+  with_server(() => {
+    expect exchange("stranger", "t {"x".repeat(15)}") == ""
+    expect exchange("stranger", "t {"x".repeat(16)}") == "t ERR denied\n"
+  })
+}
+
+test "the server won't start with a shared token, or a name that isn't a code" {
+  with_server(() => {
+    send_sigterm()
+    since = checkpoint()
+    start([each("REGISTRARS=nasrin:{token("savar")}", "OFFICES=Savar:{token("savar")}")])
+    expect since.exit_codes() == [2]
   })
 }

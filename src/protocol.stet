@@ -7,9 +7,12 @@ import ./state { Form, FormId, FormNumber }
 // This fits in one packet on any link that can carry IPv6.
 pub const max_datagram_size = 1200
 
+// Nothing slows down guessing, since a sender's address can be forged. So tokens have to be long.
+const min_token_size = 16
+
 // The client chooses the tag and the reply repeats it, so that a late reply isn't taken for the
 // answer to another request.
-pub data Envelope { tag: Str, words: List<Str> }
+pub data Envelope { tag: Str, token: Str, words: List<Str> }
 
 pub type Request = register(FormId, Birth)
 
@@ -23,12 +26,13 @@ pub type Malformed =
   | bad_parent
   | bad_order
 
-// Returns none if the datagram isn't meant for this server.
+// Returns none if the datagram isn't meant for this server. No reply has a second word as long as a
+// token, so two servers can't be made to answer each other for ever.
 pub fn open(datagram: [u8]) -> Envelope? {
   words = (try datagram.utf8()).words().list()
-  [tag, "REGISTER", ..] = words[..] else return none
-  if not is_tag(tag) { return none }
-  Envelope { tag, words: copy words[1..] }
+  [tag, token, ..] = words[..] else return none
+  if not is_tag(tag) or token.size < min_token_size { return none }
+  Envelope { tag, token, words: copy words[2..] }
 }
 
 fn is_tag(word: Str) -> Bool { word.size <= 32 and word.bytes.all(c => c is '!'..='~') }
