@@ -13,3 +13,45 @@ pub type BirthOrder = Int where 1 <= it <= 99
 
 // A parent who isn't known is none.
 pub data Birth { date: time.Date, place: Code, mother: Parent?, father: Parent?, order: BirthOrder }
+
+// Two deliveries by one mother are further apart than this.
+pub const max_days_apart = 180
+
+// Returns whether two forms may be reports of the same birth.
+pub fn resembles(a: Birth, b: Birth) -> Bool {
+  if a.order != b.order { return false }
+  if share_a_parent(a, b) {
+    return time.days_between(a.date, b.date).abs() <= max_days_apart
+  }
+
+  a.date == b.date and a.place == b.place and a.named().leaves_room_for(b.named())
+}
+
+// The mother and the father may have been written in each other's places.
+fn share_a_parent(a: Birth, b: Birth) -> Bool { b.has_parent(a.mother) or b.has_parent(a.father) }
+
+fn Birth.has_parent(self, parent: Parent?) -> Bool {
+  parent is not none and (parent == @mother or parent == @father)
+}
+
+// Which parents a form names.
+pub table Named | has_mother: Bool | has_father: Bool {
+  neither       | false            | false
+  mother        | true             | false
+  father        | false            | true
+  both          | true             | true
+}
+
+pub fn Birth.named(self) -> Named {
+  match (@mother, @father) {
+    (none, none) => :neither
+    (some(_), none) => :mother
+    (none, some(_)) => :father
+    (some(_), some(_)) => :both
+  }
+}
+
+// Returns whether each form names only parents that the other leaves out, so they can't disagree.
+pub fn Named.leaves_room_for(self, other: Named) -> Bool {
+  not (@has_mother and other.has_mother) and not (@has_father and other.has_father)
+}

@@ -142,3 +142,35 @@ test "the server won't start with a shared token, or a name that isn't a code" {
     expect since.exit_codes() == [2]
   })
 }
+
+test "twins get different numbers, whichever offices report them" {
+  with_server(() => {
+    office = each("savar", "teknaf")
+    expect send("savar", "REGISTER savar 17 {rina}") == "ISSUED savar 17 {first}"
+    expect send(office, "REGISTER {office} 18 {rinas_twin}") == "ISSUED {office} 18 {second}"
+  })
+}
+
+test "a second report of a birth is held, and stays so when it's sent again" {
+  with_server(() => {
+    office = each("savar", "teknaf")
+    report = each(rina, "2027-01-05 dhaka m1 - 1", "2027-01-03 savar - - 1")
+    expect send("savar", "REGISTER savar 17 {rina}") == "ISSUED savar 17 {first}"
+    for _ in 0..2 {
+      expect send(office, "REGISTER {office} 5 {report}") == "HELD {office} 5"
+    }
+
+    expect send("savar", "REGISTER savar 18 {karim}") == "ISSUED savar 18 {second}"
+  })
+}
+
+test "when two offices report a birth at once, one gets a number and the other is held" {
+  with_server(() => {
+    replies = simulate(only: [], () => {
+      tasks.map(["savar", "teknaf"], office => send(office, "REGISTER {office} 1 {rina}"))
+    })
+
+    expect replies == ["ISSUED savar 1 {first}", "HELD teknaf 1"]
+      or replies == ["HELD savar 1", "ISSUED teknaf 1 {first}"]
+  })
+}

@@ -1,8 +1,8 @@
 // Reads datagrams and words the replies. README.md describes the protocol.
 import time
 import ./birth { Birth, BirthOrder, Code, Parent }
+import ./forms { Form, FormId, FormNumber }
 import ./number
-import ./state { Form, FormId, FormNumber }
 
 // This fits in one packet on any link that can carry IPv6.
 pub const max_datagram_size = 1200
@@ -72,5 +72,9 @@ fn parse_parent(word: Str) -> Parent? fails Malformed {
 fn parse_order(word: Str) -> BirthOrder? { BirthOrder.of(try word.parse_digits(10)) }
 
 pub fn describe(id: FormId, form: Form) -> Text {
-  "ISSUED {id.0} {id.1} {number.format(form.serial)}"
+  subject = "{id.0} {id.1}"
+  match form.standing {
+    :issued => "ISSUED {subject} {number.format(form.serial else panic("it was issued one"))}"
+    :held => "HELD {subject}"
+  }
 }
