@@ -5,6 +5,12 @@ import ./birth { Code }
 
 pub type Caller = office(Code) | registrar(Code)
 
+pub fn Caller.code(self) -> Code {
+  match self {
+    :office(code) | :registrar(code) => code
+  }
+}
+
 pub type Staff { offices: config.Tokens, registrars: config.Tokens }
 
 pub fn Staff.from_env() -> Staff {

@@ -3,7 +3,7 @@ import error
 import server/rules
 import ./access { Caller, Staff }
 import ./protocol { Malformed, Request }
-import ./state { Refusal, database }
+import ./state { Change, Refusal, database }
 
 // Returns none if the datagram gets no reply.
 pub fn respond(staff: Staff, datagram: [u8]) -> Text? {
@@ -30,15 +30,20 @@ pub fn respond(staff: Staff, datagram: [u8]) -> Text? {
 fn is_allowed(caller: Caller, request: Request) -> Bool {
   match request {
     :register(id, _) => caller == :office(id.0)
+    :decide(_, _, _) => caller is :registrar(_)
   }
 }
 
 fn run(caller: Caller, request: Request) -> Text {
   if not is_allowed(caller, request) { return "ERR denied" }
   match request {
-    :register(id, birth) => {
-      form = database.change(rules.no_caller(), (state, _) => state.register(id, birth))
-      protocol.describe(id, form)
-    }
+    :register(id, birth) => save(Change { id, revision: 0, action: :register(birth) })
+    :decide(id, revision, decision) =>
+      save(Change { id, revision, action: :decide(caller.code(), decision) })
   }
+}
+
+fn save(change: Change) -> Text {
+  form = database.change(rules.no_caller(), (state, _) => state.apply(change))
+  protocol.describe(change.id, form)
 }

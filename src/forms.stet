@@ -6,11 +6,17 @@ import ./number { Serial }
 pub type FormNumber = Int where 0 <= it
 pub type FormId = (Code, FormNumber)  // Each office numbers its own forms.
 
-pub type Standing =
-  | issued  // It has a number of its own.
-  | held    // It's waiting for a registrar.
+// How many times a form has been filed, corrected or decided.
+pub type Revision = Int where 0 <= it
 
-pub data Form { birth: Birth, standing: Standing, serial: Serial? }
+pub type Standing =
+  | issued             // It has a number of its own.
+  | held               // It's waiting for a registrar.
+  | duplicate(Serial)  // A registrar found it to be a report of the birth that has this number.
+  | rejected           // A registrar turned it down.
+
+// `serial` is the form's own number. It keeps that whatever its standing, so no other can get it.
+pub data Form { birth: Birth, standing: Standing, serial: Serial?, revision: Revision }
   where standing is not :issued or serial is not none
 
 // Every form in a range that `suspects` walks resembles the birth that it's looking for. So a
@@ -18,10 +24,14 @@ pub data Form { birth: Birth, standing: Standing, serial: Serial? }
 pub data FormIndexes {
   parent: store.Index<(Text, Int, Int)>,       // a parent, the birth order and the day
   place: store.Index<(Text, Int, Int, Text)>,  // the place, birth order, day and parents named
+  original: store.Index<Serial>,               // the number that a duplicate was given
 }
 
 pub FormIndexes is store.Indexes<FormId, Form> {
   fn add_keys(edit self, _id: FormId, form: Form) {
+    if form.standing is :rejected { return }
+    if form.standing is :duplicate(serial) { @original.add(serial) }
+
     Birth { date, place, mother, father, order } = form.birth
     if mother is some(parent) { @parent.add((parent, order, date.day_number())) }
     if father is some(parent) { @parent.add((parent, order, date.day_number())) }

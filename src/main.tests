@@ -45,7 +45,7 @@ fn send(caller: Str, request: Str, link: Int = 0) -> Text {
 test "a retransmission gets the same number, even after a restart" {
   with_server(() => {
     for _ in 0..2 {
-      expect send("savar", "REGISTER savar 17 {rina}") == "ISSUED savar 17 {first}"
+      expect send("savar", "REGISTER savar 17 {rina}") == "ISSUED savar 17 1 {first}"
     }
 
     match each("kill", "power", "term") {
@@ -55,8 +55,8 @@ test "a retransmission gets the same number, even after a restart" {
     }
 
     start([])
-    expect send("savar", "REGISTER savar 17 {rina}") == "ISSUED savar 17 {first}"
-    expect send("savar", "REGISTER savar 18 {karim}") == "ISSUED savar 18 {second}"
+    expect send("savar", "REGISTER savar 17 {rina}") == "ISSUED savar 17 1 {first}"
+    expect send("savar", "REGISTER savar 18 {karim}") == "ISSUED savar 18 1 {second}"
   })
 }
 
@@ -66,18 +66,18 @@ test "copies of a form that arrive together get one number" {
       tasks.map_index(3, i => send("savar", "REGISTER savar 17 {rina}", link: i))
     })
 
-    for reply in replies { expect reply == "ISSUED savar 17 {first}" }
+    for reply in replies { expect reply == "ISSUED savar 17 1 {first}" }
 
-    expect send("savar", "REGISTER savar 18 {rinas_twin}") == "ISSUED savar 18 {second}"
+    expect send("savar", "REGISTER savar 18 {rinas_twin}") == "ISSUED savar 18 1 {second}"
   })
 }
 
 test "a form's number can't be used for other details, but their spelling may differ" {
   with_server(() => {
-    expect send("savar", "REGISTER savar 17 {rina}") == "ISSUED savar 17 {first}"
+    expect send("savar", "REGISTER savar 17 {rina}") == "ISSUED savar 17 1 {first}"
     expect send("savar", "REGISTER savar 17 {rinas_twin}") == "ERR form_in_use"
     expect send("savar", "REGISTER  Savar 017 2027-01-03 SAVAR M1 F1 01\r\n")
-      == "ISSUED savar 17 {first}"
+      == "ISSUED savar 17 1 {first}"
   })
 }
 
@@ -95,7 +95,7 @@ test "a form that can't be saved gets no number until it can" {
     set_disk_fault(:full)
     expect send("savar", "REGISTER savar 17 {rina}") == "ERR try_again"
     set_disk_fault(:ok)
-    expect send("savar", "REGISTER savar 17 {rina}") == "ISSUED savar 17 {first}"
+    expect send("savar", "REGISTER savar 17 {rina}") == "ISSUED savar 17 1 {first}"
   })
 }
 
@@ -110,7 +110,7 @@ test "a shutdown answers a request that has begun" {
         send_sigterm()
       },
     )
-    expect reply == "ISSUED savar 17 {first}"
+    expect reply == "ISSUED savar 17 1 {first}"
     expect since.exit_codes() == [0]
   })
 }
@@ -121,9 +121,9 @@ test "only an office's own token files its forms" {
       expect send(caller, "REGISTER savar 17 {karim}") == "ERR denied"
     }
 
-    expect send("savar", "REGISTER savar 17 {rina}") == "ISSUED savar 17 {first}"
+    expect send("savar", "REGISTER savar 17 {rina}") == "ISSUED savar 17 1 {first}"
     expect send("teknaf", "REGISTER savar 17 {rina}") == "ERR denied"
-    expect send("teknaf", "REGISTER teknaf 17 {karim}") == "ISSUED teknaf 17 {second}"
+    expect send("teknaf", "REGISTER teknaf 17 {karim}") == "ISSUED teknaf 17 1 {second}"
   })
 }
 
@@ -146,8 +146,8 @@ test "the server won't start with a shared token, or a name that isn't a code" {
 test "twins get different numbers, whichever offices report them" {
   with_server(() => {
     office = each("savar", "teknaf")
-    expect send("savar", "REGISTER savar 17 {rina}") == "ISSUED savar 17 {first}"
-    expect send(office, "REGISTER {office} 18 {rinas_twin}") == "ISSUED {office} 18 {second}"
+    expect send("savar", "REGISTER savar 17 {rina}") == "ISSUED savar 17 1 {first}"
+    expect send(office, "REGISTER {office} 18 {rinas_twin}") == "ISSUED {office} 18 1 {second}"
   })
 }
 
@@ -155,12 +155,12 @@ test "a second report of a birth is held, and stays so when it's sent again" {
   with_server(() => {
     office = each("savar", "teknaf")
     report = each(rina, "2027-01-05 dhaka m1 - 1", "2027-01-03 savar - - 1")
-    expect send("savar", "REGISTER savar 17 {rina}") == "ISSUED savar 17 {first}"
+    expect send("savar", "REGISTER savar 17 {rina}") == "ISSUED savar 17 1 {first}"
     for _ in 0..2 {
-      expect send(office, "REGISTER {office} 5 {report}") == "HELD {office} 5"
+      expect send(office, "REGISTER {office} 5 {report}") == "HELD {office} 5 1"
     }
 
-    expect send("savar", "REGISTER savar 18 {karim}") == "ISSUED savar 18 {second}"
+    expect send("savar", "REGISTER savar 18 {karim}") == "ISSUED savar 18 1 {second}"
   })
 }
 
@@ -170,7 +170,88 @@ test "when two offices report a birth at once, one gets a number and the other i
       tasks.map(["savar", "teknaf"], office => send(office, "REGISTER {office} 1 {rina}"))
     })
 
-    expect replies == ["ISSUED savar 1 {first}", "HELD teknaf 1"]
-      or replies == ["HELD savar 1", "ISSUED teknaf 1 {first}"]
+    expect replies == ["ISSUED savar 1 1 {first}", "HELD teknaf 1 1"]
+      or replies == ["HELD savar 1 1", "ISSUED teknaf 1 1 {first}"]
+  })
+}
+
+// ## Reviews
+
+// Savar's form 17 has the first number, and Teknaf's form 5 is held as a second report of it.
+fn with_held_form(scenario: fn()) {
+  with_server(() => {
+    expect send("savar", "REGISTER savar 17 {rina}") == "ISSUED savar 17 1 {first}"
+    expect send("teknaf", "REGISTER teknaf 5 {rina}") == "HELD teknaf 5 1"
+    scenario()
+  })
+}
+
+test "a registrar decides a held form once, and its office learns how by sending it again" {
+  with_held_form(() => {
+    (decision, standing) = each(
+      ("NEW", "ISSUED teknaf 5 2 {second}"),
+      ("SAME {first}", "DUPLICATE teknaf 5 2 {first}"),
+      ("REJECT", "REJECTED teknaf 5 2"),
+    )
+    expect send(each("savar", "teknaf"), "DECIDE teknaf 5 1 {decision}") == "ERR denied"
+    for _ in 0..2 {
+      expect send("nasrin", "DECIDE teknaf 5 1 {decision}") == standing
+    }
+
+    expect send("teknaf", "REGISTER teknaf 5 {rina}") == standing
+  })
+}
+
+test "when two registrars decide at once, one is told that the form has changed" {
+  with_held_form(() => {
+    replies = simulate(
+      only: [],
+      () => tasks.all(
+        () => send("nasrin", "DECIDE teknaf 5 1 NEW"),
+        () => send("habib", "DECIDE teknaf 5 1 SAME {first}"),
+      ),
+    )
+    expect replies == ("ISSUED teknaf 5 2 {second}", "ERR stale")
+      or replies == ("ERR stale", "DUPLICATE teknaf 5 2 {first}")
+  })
+}
+
+test "a decision can be reversed, and a late copy of it doesn't bring it back" {
+  with_held_form(() => {
+    expect send("nasrin", "DECIDE teknaf 5 1 NEW") == "ISSUED teknaf 5 2 {second}"
+    expect send("habib", "DECIDE teknaf 5 2 SAME {first}") == "DUPLICATE teknaf 5 3 {first}"
+    expect send("nasrin", "DECIDE teknaf 5 1 NEW") == "DUPLICATE teknaf 5 3 {first}"
+    expect send("nasrin", "DECIDE teknaf 5 3 NEW") == "ISSUED teknaf 5 4 {second}"
+  })
+}
+
+test "a form can't be merged with a twin, with itself, or with a number that isn't in use" {
+  with_held_form(() => {
+    expect send("nasrin", "DECIDE teknaf 5 1 SAME {second}") == "ERR no_such_number"
+    expect send("savar", "REGISTER savar 18 {rinas_twin}") == "ISSUED savar 18 1 {second}"
+    expect send("nasrin", "DECIDE teknaf 5 1 SAME {second}") == "ERR other_order"
+    expect send("nasrin", "DECIDE teknaf 5 1 SAME 10000000061") == "ERR bad_number"
+    expect send("nasrin", "DECIDE savar 17 1 SAME {first}") == "ERR no_such_number"
+    expect send("nasrin", "DECIDE savar 17 1 REJECT") == "REJECTED savar 17 2"
+    expect send("nasrin", "DECIDE teknaf 5 1 SAME {first}") == "ERR no_such_number"
+    expect send("nasrin", "DECIDE teknaf 6 1 NEW") == "ERR no_such_form"
+    expect send("nasrin", "DECIDE teknaf 5 {each(0, 2)} NEW") == "ERR stale"
+  })
+}
+
+test "a number can't be withdrawn while a duplicate has been given it" {
+  with_held_form(() => {
+    expect send("nasrin", "DECIDE teknaf 5 1 SAME {first}") == "DUPLICATE teknaf 5 2 {first}"
+    expect send("savar", "REGISTER savar 18 {karim}") == "ISSUED savar 18 1 {second}"
+    withdrawal = each("REJECT", "SAME {second}")
+    expect send("nasrin", "DECIDE savar 17 1 {withdrawal}") == "ERR has_duplicates"
+  })
+}
+
+test "a rejected form doesn't hold up a later one, and its number isn't used again" {
+  with_server(() => {
+    expect send("savar", "REGISTER savar 17 {rina}") == "ISSUED savar 17 1 {first}"
+    expect send("nasrin", "DECIDE savar 17 1 REJECT") == "REJECTED savar 17 2"
+    expect send("savar", "REGISTER savar 18 {rina}") == "ISSUED savar 18 1 {second}"
   })
 }

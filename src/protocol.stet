@@ -1,8 +1,9 @@
 // Reads datagrams and words the replies. README.md describes the protocol.
 import time
 import ./birth { Birth, BirthOrder, Code, Parent }
-import ./forms { Form, FormId, FormNumber }
+import ./forms { Form, FormId, FormNumber, Revision }
 import ./number
+import ./state { Decision }
 
 // This fits in one packet on any link that can carry IPv6.
 pub const max_datagram_size = 1200
@@ -14,13 +15,15 @@ const min_token_size = 16
 // answer to another request.
 pub data Envelope { tag: Str, token: Str, words: List<Str> }
 
-pub type Request = register(FormId, Birth)
+pub type Request = register(FormId, Birth) | decide(FormId, Revision, Decision)
 
 // Says which part of a request couldn't be read.
 pub type Malformed =
   | bad_request
   | bad_office
   | bad_form
+  | bad_revision
+  | bad_number
   | bad_date
   | bad_place
   | bad_parent
@@ -40,6 +43,8 @@ fn is_tag(word: Str) -> Bool { word.size <= 32 and word.bytes.all(c => c is '!'.
 pub fn parse(words: [Str]) -> Request fails Malformed {
   match words {
     ["REGISTER", office, form, ..] => :register(parse_id(office, form), parse_birth(words[3..]))
+    ["DECIDE", office, form, revision, ..] =>
+      :decide(parse_id(office, form), parse_revision(revision), parse_decision(words[4..]))
     else => fail :bad_request
   }
 }
@@ -47,6 +52,19 @@ pub fn parse(words: [Str]) -> Request fails Malformed {
 fn parse_id(office: Str, form: Str) -> FormId fails Malformed {
   code = Code.of(office.lower_ascii()) else fail :bad_office
   (code, FormNumber(form.parse_digits(10) else fail :bad_form))
+}
+
+fn parse_revision(word: Str) -> Revision fails Malformed {
+  Revision(word.parse_digits(10) else fail :bad_revision)
+}
+
+fn parse_decision(words: [Str]) -> Decision fails Malformed {
+  match words {
+    ["NEW"] => :new
+    ["SAME", digits] => :same(number.parse(digits) else fail :bad_number)
+    ["REJECT"] => :reject
+    else => fail :bad_request
+  }
 }
 
 fn parse_birth(words: [Str]) -> Birth fails Malformed {
@@ -72,9 +90,11 @@ fn parse_parent(word: Str) -> Parent? fails Malformed {
 fn parse_order(word: Str) -> BirthOrder? { BirthOrder.of(try word.parse_digits(10)) }
 
 pub fn describe(id: FormId, form: Form) -> Text {
-  subject = "{id.0} {id.1}"
+  subject = "{id.0} {id.1} {form.revision}"
   match form.standing {
     :issued => "ISSUED {subject} {number.format(form.serial else panic("it was issued one"))}"
     :held => "HELD {subject}"
+    :duplicate(serial) => "DUPLICATE {subject} {number.format(serial)}"
+    :rejected => "REJECTED {subject}"
   }
 }

@@ -11,6 +11,8 @@ test "a malformed request says which part is wrong" {
   expect read("REGISTER savar 1 2027-01-03 savar m-1 f1 1") fails :bad_parent
   expect read("REGISTER savar 1 2027-01-03 savar m1 M1 1") fails :bad_parent
   expect read("REGISTER savar 1 2027-01-03 savar m1 f1 {each(0, 100)}") fails :bad_order
+  expect read("DECIDE savar 1 x NEW") fails :bad_revision
+  expect read("DECIDE savar 1 1 {each("", "SAME", "NEW 1", "MERGE")}") fails :bad_request
 }
 
 test "a dash stands for a parent who isn't known" {

@@ -1,9 +1,19 @@
-// The register, which is all that the desk saves.
+// The register, which is all that the desk saves, and the one way to change it.
 import server/saved_state
 import server/store
-import ./birth { Birth }
-import ./forms { Form, FormId, Forms }
+import ./birth { Birth, Code }
+import ./forms { Form, FormId, FormNumber, Forms, Revision }
 import ./number { Serial }
+
+pub type Decision =
+  | new           // It's a birth of its own.
+  | same(Serial)  // It's another report of the birth that has this number.
+  | reject        // It shouldn't be registered.
+
+pub type Action = register(Birth) | decide(registrar: Code, decision: Decision)
+
+// A request to take a form from `revision` to the next one. A new form starts from 0.
+pub data Change { id: FormId, revision: Revision, action: Action }
 
 // The form that a serial was issued to.
 data Owner { form: FormId }
@@ -11,43 +21,106 @@ data Owner { form: FormId }
 pub type State {
   pub readonly forms: Forms = store.Table(),
   owners: store.Table<Serial, Owner> = store.Table(),
+
+  // What was done to each revision of each form. It's kept for ever, so that a retransmission is
+  // known however late it comes.
+  history: store.Table<(Code, FormNumber, Revision), Action> = store.Table(),
 }
 
 pub State is store.Tables
 
 pub const database = saved_state.Database<State>.new()
 
-// Why a request changed nothing.
-pub type Refusal = form_in_use | full
+// Why a request changed nothing. README.md explains each.
+pub type Refusal =
+  | form_in_use
+  | no_such_form
+  | stale
+  | no_such_number
+  | other_order
+  | has_duplicates
+  | full
 
 pub State is saved_state.Stored {
+  // This runs after every change, and nothing is saved if a rule is broken.
   fn rules(before: State, after: State, edit tx: saved_state.Tx) {
-    tx.guard_rule("a form never changes", after.forms.all_old_rows(before.forms, _ => false))
+    history_is_fixed = after.history.all_old_rows(before.history, _ => false)
+    tx.guard_rule("no request is ever forgotten", history_is_fixed)
 
     owners_are_fixed = after.owners.all_old_rows(before.owners, _ => false)
     tx.guard_rule("a number never moves to another form", owners_are_fixed)
+
+    numbers_are_kept = after.forms.all_changes(before.forms, (_, was, now) => {
+      now is some(form) and (was?.serial is none or was?.serial == form.serial)
+    })
+
+    tx.guard_rule("a form is never removed, or given a second number", numbers_are_kept)
   }
 }
 
-// Files a form, unless this is a retransmission, and returns it.
-pub fn State.register(edit self, id: FormId, birth: Birth) -> Form fails Refusal {
-  if @forms.get(id) is some(form) {
-    if form.birth != birth { fail :form_in_use }
-    return form
+pub fn State.form(self, id: FormId) -> Form fails Refusal { @forms.get(id) else fail :no_such_form }
+
+// Makes a change, unless it has been made already, and returns the form as it now is.
+pub fn State.apply(edit self, change: Change) -> Form fails Refusal {
+  Change { id, revision, action } = change
+  if @history.get((id.0, id.1, revision)) == action { return @form(id) }
+
+  var form = match action {
+    :register(birth) => @register(id, birth)
+    :decide(_, decision) => @decide(id, @form_at(id, revision), decision)
   }
 
-  held = Form { birth, standing: :held, serial: none }
-  form = if @is_suspected(id, held) { held } else { @issue(id, held) }
-  @forms.insert(id, form)
+  form.revision = revision + 1
+  @history.insert((id.0, id.1, revision), action)
+  @forms.put(id, form)
   form
+}
+
+// Nobody can change a form without having seen its latest revision.
+fn State.form_at(self, id: FormId, revision: Revision) -> Form fails Refusal {
+  form = @form(id)
+  if form.revision != revision { fail :stale }
+  form
+}
+
+fn State.register(edit self, id: FormId, birth: Birth) -> Form fails Refusal {
+  if @forms.has(id) { fail :form_in_use }
+  held = Form { birth, standing: :held, serial: none, revision: 0 }
+  if @is_suspected(id, held) { held } else { @issue(id, held) }
+}
+
+fn State.decide(edit self, id: FormId, form: Form, decision: Decision) -> Form fails Refusal {
+  match decision {
+    :new => @issue(id, form)
+    :same(serial) => {
+      owner = @owners.get(serial)?.form else fail :no_such_number
+      original = @form(owner)
+      if owner == id or original.standing is not :issued { fail :no_such_number }
+      if original.birth.order != form.birth.order { fail :other_order }
+      @check_no_duplicates(form)
+      Form { ..form, standing: :duplicate(serial) }
+    }
+    :reject => {
+      @check_no_duplicates(form)
+      Form { ..form, standing: :rejected }
+    }
+  }
 }
 
 fn State.is_suspected(self, id: FormId, form: Form) -> Bool {
   not forms.suspects(@forms, id, form, limit: 1).is_empty()
 }
 
-// Returns the form with a number of its own.
+// Other offices have been given this form's number if their forms are duplicates of it.
+fn State.check_no_duplicates(self, form: Form) fails Refusal {
+  if form.serial is some(serial) and @forms.count_by(it => it.original, serial) > 0 {
+    fail :has_duplicates
+  }
+}
+
+// Returns the form with a number of its own, which is the one that it had before, if any.
 fn State.issue(edit self, id: FormId, form: Form) -> Form fails Refusal {
+  if form.serial is not none { return Form { ..form, standing: :issued } }
   serial = Serial.of(number.first_serial + @owners.size()) else fail :full
   @owners.insert(serial, Owner { form: id })
   Form { ..form, standing: :issued, serial }
