@@ -29,7 +29,7 @@ pub fn respond(staff: Staff, datagram: [u8]) -> Text? {
 
 fn is_allowed(caller: Caller, request: Request) -> Bool {
   match request {
-    :register(id, _) => caller == :office(id.0)
+    :register(id, _) | :correct(id, _, _) => caller == :office(id.0)
     :decide(_, _, _) => caller is :registrar(_)
   }
 }
@@ -38,6 +38,7 @@ fn run(caller: Caller, request: Request) -> Text {
   if not is_allowed(caller, request) { return "ERR denied" }
   match request {
     :register(id, birth) => save(Change { id, revision: 0, action: :register(birth) })
+    :correct(id, revision, birth) => save(Change { id, revision, action: :correct(birth) })
     :decide(id, revision, decision) =>
       save(Change { id, revision, action: :decide(caller.code(), decision) })
   }

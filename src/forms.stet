@@ -76,5 +76,8 @@ fn Search.by_place(edit self, forms: Forms, named: Named) {
 }
 
 fn Search.consider(edit self, id: FormId, other: Form) {
+  // A registrar has already settled this pair.
+  if other.standing is :duplicate(serial) and serial == @form.serial { return }
+
   if id != @id and resembles(@form.birth, other.birth) { @found.push(id) }
 }

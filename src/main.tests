@@ -255,3 +255,53 @@ test "a rejected form doesn't hold up a later one, and its number isn't used aga
     expect send("savar", "REGISTER savar 18 {rina}") == "ISSUED savar 18 1 {second}"
   })
 }
+
+// ## Corrections
+
+test "a correction keeps the number, and late copies of earlier requests don't undo it" {
+  with_server(() => {
+    correction = "CORRECT savar 17 1 2027-01-02 savar m1 f1 1"
+    expect send("savar", "REGISTER savar 17 {rina}") == "ISSUED savar 17 1 {first}"
+    expect send(each("teknaf", "nasrin"), correction) == "ERR denied"
+    for _ in 0..2 {
+      expect send("savar", correction) == "ISSUED savar 17 2 {first}"
+    }
+
+    expect send("savar", "CORRECT savar 17 1 {karim}") == "ERR stale"
+    expect send("savar", "CORRECT savar 17 2 {karim}") == "ISSUED savar 17 3 {first}"
+    expect send("savar", correction) == "ISSUED savar 17 3 {first}"
+    expect send("savar", "REGISTER savar 17 {rina}") == "ISSUED savar 17 3 {first}"
+
+    // Later forms are compared with the corrected details.
+    expect send("teknaf", "REGISTER teknaf 1 {karim}") == "HELD teknaf 1 1"
+    expect send("teknaf", "REGISTER teknaf 2 {rina}") == "ISSUED teknaf 2 1 {second}"
+  })
+}
+
+test "a correction that makes a form resemble another holds it, and its number waits for it" {
+  with_server(() => {
+    expect send("savar", "REGISTER savar 17 {rina}") == "ISSUED savar 17 1 {first}"
+    expect send("teknaf", "REGISTER teknaf 5 {rinas_twin}") == "ISSUED teknaf 5 1 {second}"
+    expect send("teknaf", "CORRECT teknaf 5 1 {rina}") == "HELD teknaf 5 2"
+    expect send("nasrin", "DECIDE teknaf 5 2 NEW") == "ISSUED teknaf 5 3 {second}"
+  })
+}
+
+test "an office can't correct its way past a review, or change a form under a registrar's pen" {
+  with_held_form(() => {
+    expect send("teknaf", "CORRECT teknaf 5 1 {karim}") == "HELD teknaf 5 2"
+    expect send("nasrin", "DECIDE teknaf 5 1 SAME {first}") == "ERR stale"
+    expect send("nasrin", "DECIDE teknaf 5 2 REJECT") == "REJECTED teknaf 5 3"
+    expect send("teknaf", "CORRECT teknaf 5 3 {karim}") == "HELD teknaf 5 4"
+  })
+}
+
+test "a correction never leaves twins with one number" {
+  with_held_form(() => {
+    expect send("nasrin", "DECIDE teknaf 5 1 SAME {first}") == "DUPLICATE teknaf 5 2 {first}"
+    expect send("savar", "CORRECT savar 17 1 {rinas_twin}") == "ERR has_duplicates"
+    expect send("savar", "CORRECT savar 17 1 2027-01-03 dhaka m1 f1 1")
+      == "ISSUED savar 17 2 {first}"
+    expect send("teknaf", "CORRECT teknaf 5 2 {rinas_twin}") == "HELD teknaf 5 3"
+  })
+}

@@ -15,7 +15,10 @@ const min_token_size = 16
 // answer to another request.
 pub data Envelope { tag: Str, token: Str, words: List<Str> }
 
-pub type Request = register(FormId, Birth) | decide(FormId, Revision, Decision)
+pub type Request =
+  | register(FormId, Birth)
+  | correct(FormId, Revision, Birth)
+  | decide(FormId, Revision, Decision)
 
 // Says which part of a request couldn't be read.
 pub type Malformed =
@@ -43,6 +46,8 @@ fn is_tag(word: Str) -> Bool { word.size <= 32 and word.bytes.all(c => c is '!'.
 pub fn parse(words: [Str]) -> Request fails Malformed {
   match words {
     ["REGISTER", office, form, ..] => :register(parse_id(office, form), parse_birth(words[3..]))
+    ["CORRECT", office, form, revision, ..] =>
+      :correct(parse_id(office, form), parse_revision(revision), parse_birth(words[4..]))
     ["DECIDE", office, form, revision, ..] =>
       :decide(parse_id(office, form), parse_revision(revision), parse_decision(words[4..]))
     else => fail :bad_request

@@ -10,7 +10,7 @@ pub type Decision =
   | same(Serial)  // It's another report of the birth that has this number.
   | reject        // It shouldn't be registered.
 
-pub type Action = register(Birth) | decide(registrar: Code, decision: Decision)
+pub type Action = register(Birth) | correct(Birth) | decide(registrar: Code, decision: Decision)
 
 // A request to take a form from `revision` to the next one. A new form starts from 0.
 pub data Change { id: FormId, revision: Revision, action: Action }
@@ -67,6 +67,7 @@ pub fn State.apply(edit self, change: Change) -> Form fails Refusal {
 
   var form = match action {
     :register(birth) => @register(id, birth)
+    :correct(birth) => @correct(id, @form_at(id, revision), birth)
     :decide(_, decision) => @decide(id, @form_at(id, revision), decision)
   }
 
@@ -87,6 +88,14 @@ fn State.register(edit self, id: FormId, birth: Birth) -> Form fails Refusal {
   if @forms.has(id) { fail :form_in_use }
   held = Form { birth, standing: :held, serial: none, revision: 0 }
   if @is_suspected(id, held) { held } else { @issue(id, held) }
+}
+
+// A correction can put a form under review, but never takes it out.
+fn State.correct(self, id: FormId, form: Form, birth: Birth) -> Form fails Refusal {
+  if birth.order != form.birth.order { @check_no_duplicates(form) }
+  corrected = Form { ..form, birth }
+  if form.standing is :issued and not @is_suspected(id, corrected) { return corrected }
+  Form { ..corrected, standing: :held }
 }
 
 fn State.decide(edit self, id: FormId, form: Form, decision: Decision) -> Form fails Refusal {
