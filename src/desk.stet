@@ -2,8 +2,9 @@
 import error
 import server/rules
 import ./access { Caller, Staff }
+import ./forms { FormId }
 import ./protocol { Malformed, Request }
-import ./state { Change, Refusal, database }
+import ./state { Change, Refusal, State, database }
 
 // Returns none if the datagram gets no reply.
 pub fn respond(staff: Staff, datagram: [u8]) -> Text? {
@@ -30,7 +31,8 @@ pub fn respond(staff: Staff, datagram: [u8]) -> Text? {
 fn is_allowed(caller: Caller, request: Request) -> Bool {
   match request {
     :register(id, _) | :correct(id, _, _) => caller == :office(id.0)
-    :decide(_, _, _) => caller is :registrar(_)
+    :show(id) => caller == :office(id.0) or caller is :registrar(_)
+    :decide(_, _, _) | :queue(_) | :matches(_, _) => caller is :registrar(_)
   }
 }
 
@@ -41,10 +43,19 @@ fn run(caller: Caller, request: Request) -> Text {
     :correct(id, revision, birth) => save(Change { id, revision, action: :correct(birth) })
     :decide(id, revision, decision) =>
       save(Change { id, revision, action: :decide(caller.code(), decision) })
+    :show(id) => protocol.describe_in_full(id, database.state().form(id))
+    :queue(after) => list((state, limit) => state.held(after, limit))
+    :matches(id, after) => list((state, limit) => state.matches(id, after, limit))
   }
 }
 
 fn save(change: Change) -> Text {
   form = database.change(rules.no_caller(), (state, _) => state.apply(change))
   protocol.describe(change.id, form)
+}
+
+fn list(find: fn(State, Size) -> List<FormId> fails Refusal) -> Text {
+  state = database.state()
+  ids = find(state, protocol.page_size + 1)  // The extra one shows that there's another page.
+  protocol.describe_page(state.forms.get_all(ids))
 }

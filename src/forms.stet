@@ -24,12 +24,14 @@ pub data Form { birth: Birth, standing: Standing, serial: Serial?, revision: Rev
 pub data FormIndexes {
   parent: store.Index<(Text, Int, Int)>,       // a parent, the birth order and the day
   place: store.Index<(Text, Int, Int, Text)>,  // the place, birth order, day and parents named
+  held: store.Index<FormId>,                   // the forms that are waiting for a registrar
   original: store.Index<Serial>,               // the number that a duplicate was given
 }
 
 pub FormIndexes is store.Indexes<FormId, Form> {
-  fn add_keys(edit self, _id: FormId, form: Form) {
+  fn add_keys(edit self, id: FormId, form: Form) {
     if form.standing is :rejected { return }
+    if form.standing is :held { @held.add(id) }
     if form.standing is :duplicate(serial) { @original.add(serial) }
 
     Birth { date, place, mother, father, order } = form.birth

@@ -305,3 +305,39 @@ test "a correction never leaves twins with one number" {
     expect send("teknaf", "CORRECT teknaf 5 2 {rinas_twin}") == "HELD teknaf 5 3"
   })
 }
+
+// ## Reading
+
+test "an office reads only its own forms, and a registrar reads any" {
+  with_held_form(() => {
+    expect send(each("savar", "nasrin"), "SHOW savar 17") == "ISSUED savar 17 1 {first} {rina}"
+    expect send("savar", "SHOW savar 18") == "ERR no_such_form"
+    for request in ["SHOW savar 17", "SHOW savar 18", "QUEUE", "MATCHES teknaf 5"] {
+      expect send("teknaf", request) == "ERR denied"
+    }
+  })
+}
+
+test "a registrar finds a held form and what it resembles" {
+  with_held_form(() => {
+    expect send("savar", "REGISTER savar 18 {rinas_twin}") == "ISSUED savar 18 1 {second}"
+    expect send("nasrin", "QUEUE") == "LIST 1 END\nHELD teknaf 5 1 {rina}"
+    expect send("nasrin", "MATCHES teknaf 5") == "LIST 1 END\nISSUED savar 17 1 {first} {rina}"
+    expect send("nasrin", "DECIDE teknaf 5 1 SAME {first}") == "DUPLICATE teknaf 5 2 {first}"
+    expect send("nasrin", "QUEUE") == "LIST 0 END"
+  })
+}
+
+test "a long list comes in pages" {
+  with_server(() => {
+    report = "2027-01-03 savar m1 - 1"
+    expect send("savar", "REGISTER savar 17 {rina}") == "ISSUED savar 17 1 {first}"
+    for form in reverse 7..13 { _ = send("teknaf", "REGISTER teknaf {form} {report}") }
+
+    lines = List.filled_by(6, i => "HELD teknaf {7 + i} 1 {report}")
+    list = each("QUEUE", "MATCHES savar 17")
+    expect send("nasrin", list) == "LIST 5 MORE\n{lines[..5].join("\n")}"
+    expect send("nasrin", "{list} AFTER teknaf 11") == "LIST 1 END\n{lines[5]}"
+    expect send("nasrin", "{list} AFTER teknaf 7") == "LIST 5 END\n{lines[1..].join("\n")}"
+  })
+}

@@ -8,6 +8,9 @@ import ./state { Decision }
 // This fits in one packet on any link that can carry IPv6.
 pub const max_datagram_size = 1200
 
+// This many of the longest forms fit in a datagram.
+pub const page_size = 5
+
 // Nothing slows down guessing, since a sender's address can be forged. So tokens have to be long.
 const min_token_size = 16
 
@@ -19,6 +22,9 @@ pub type Request =
   | register(FormId, Birth)
   | correct(FormId, Revision, Birth)
   | decide(FormId, Revision, Decision)
+  | show(FormId)
+  | queue(after: FormId?)
+  | matches(FormId, after: FormId?)
 
 // Says which part of a request couldn't be read.
 pub type Malformed =
@@ -50,6 +56,9 @@ pub fn parse(words: [Str]) -> Request fails Malformed {
       :correct(parse_id(office, form), parse_revision(revision), parse_birth(words[4..]))
     ["DECIDE", office, form, revision, ..] =>
       :decide(parse_id(office, form), parse_revision(revision), parse_decision(words[4..]))
+    ["SHOW", office, form] => :show(parse_id(office, form))
+    ["QUEUE", ..] => :queue(parse_cursor(words[1..]))
+    ["MATCHES", office, form, ..] => :matches(parse_id(office, form), parse_cursor(words[3..]))
     else => fail :bad_request
   }
 }
@@ -57,6 +66,14 @@ pub fn parse(words: [Str]) -> Request fails Malformed {
 fn parse_id(office: Str, form: Str) -> FormId fails Malformed {
   code = Code.of(office.lower_ascii()) else fail :bad_office
   (code, FormNumber(form.parse_digits(10) else fail :bad_form))
+}
+
+fn parse_cursor(words: [Str]) -> FormId? fails Malformed {
+  match words {
+    [] => none
+    ["AFTER", office, form] => parse_id(office, form)
+    else => fail :bad_request
+  }
 }
 
 fn parse_revision(word: Str) -> Revision fails Malformed {
@@ -102,4 +119,18 @@ pub fn describe(id: FormId, form: Form) -> Text {
     :duplicate(serial) => "DUPLICATE {subject} {number.format(serial)}"
     :rejected => "REJECTED {subject}"
   }
+}
+
+pub fn describe_in_full(id: FormId, form: Form) -> Text {
+  Birth { date, place, mother, father, order } = form.birth
+  "{describe(id, form)} {date} {place} {mother else "-"} {father else "-"} {order}"
+}
+
+// Lists the first `page_size` forms, and says whether there are more.
+pub fn describe_page(rows: [(FormId, Form)]) -> Text {
+  page = rows.first_items(page_size)
+  var text = "LIST {page.size} {if rows.size > page.size { "MORE" } else { "END" }}"
+  for (id, form) in page { text.add("\n{describe_in_full(id, form)}") }
+
+  text
 }

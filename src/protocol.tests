@@ -19,3 +19,19 @@ test "a dash stands for a parent who isn't known" {
   expect read("REGISTER savar 1 2027-01-03 savar - - 1")
     is :register(_, Birth { mother: none, father: none, .. })
 }
+
+test "the longest page fits in a datagram" {
+  long = "x".repeat(32)
+  :register(id, birth) = read(
+    "REGISTER {long} {Int.max_value()} 2027-01-03 {long} {long} {"y".repeat(32)} 99"
+  ) else panic("it's a valid form")
+  form = Form {
+    birth,
+    standing: :duplicate(number.max_serial),
+    serial: none,
+    revision: Int.max_value(),
+  }
+
+  expect "{long} {describe_page(List.filled(page_size + 1, (id, form)))}\n".size
+    <= max_datagram_size
+}

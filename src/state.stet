@@ -1,4 +1,5 @@
 // The register, which is all that the desk saves, and the one way to change it.
+import system
 import server/saved_state
 import server/store
 import ./birth { Birth, Code }
@@ -59,6 +60,21 @@ pub State is saved_state.Stored {
 }
 
 pub fn State.form(self, id: FormId) -> Form fails Refusal { @forms.get(id) else fail :no_such_form }
+
+// Lists up to `limit` held forms in order, from just past `after`.
+pub fn State.held(self, after: FormId?, limit: Size) -> List<FormId> {
+  @forms.all_by(it => it.held).after(after).limit(limit).keys()
+}
+
+// The same for the forms that this one may duplicate.
+pub fn State.matches(self, id: FormId, after: FormId?, limit: Size) -> List<FormId> fails Refusal {
+  var found = forms.suspects(@forms, id, @form(id), system.no_limit)
+  if after is some(last) { found.retain(other => other > last) }
+  found.sort()
+  found.dedup()
+  found.truncate(limit)
+  found
+}
 
 // Makes a change, unless it has been made already, and returns the form as it now is.
 pub fn State.apply(edit self, change: Change) -> Form fails Refusal {
