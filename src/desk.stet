@@ -1,10 +1,13 @@
 // Answers one datagram. A change gets its reply only once it's on disk.
 import error
+import time
 import server/rules
 import ./access { Caller, Staff }
 import ./forms { FormId }
 import ./protocol { Malformed, Request }
 import ./state { Change, Refusal, State, database }
+
+const bangladesh_utc_offset = 6h
 
 // Returns none if the datagram gets no reply.
 pub fn respond(staff: Staff, datagram: [u8]) -> Text? {
@@ -50,7 +53,10 @@ fn run(caller: Caller, request: Request) -> Text {
 }
 
 fn save(change: Change) -> Text {
-  form = database.change(rules.no_caller(), (state, _) => state.apply(change))
+  form = database.change(rules.no_caller(), (state, tx) => {
+    state.apply(change, time.date(tx.now + bangladesh_utc_offset))
+  })
+
   protocol.describe(change.id, form)
 }
 

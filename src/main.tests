@@ -1,8 +1,8 @@
 // These tests run the real main on a simulated network, disk and clock.
 import tasks
 import server/scenarios {
-  checkpoint, kill, power_loss, send_sigterm, set_disk_fault, start, udp_connect_to, wait,
-  write_bytes,
+  checkpoint, kill, move_clock, power_loss, send_sigterm, set_disk_fault, start, udp_connect_to,
+  wait, write_bytes,
 }
 
 with scenarios
@@ -172,6 +172,19 @@ test "when two offices report a birth at once, one gets a number and the other i
 
     expect replies == ["ISSUED savar 1 1 {first}", "HELD teknaf 1 1"]
       or replies == ["HELD savar 1 1", "ISSUED teknaf 1 1 {first}"]
+  })
+}
+
+test "a birth can't be later than today in Bangladesh" {
+  with_server(() => {
+    request = "REGISTER savar 17 2027-03-02 savar m1 f1 1"
+    move_clock(8h)  // It's 23:00 on 1 March there.
+    expect send("savar", request) == "ERR future_date"
+    move_clock(1h)
+    expect send("savar", request) == "ISSUED savar 17 1 {first}"
+    expect send("savar", "CORRECT savar 17 1 9999-12-31 savar m1 f1 1") == "ERR future_date"
+    move_clock(-48h)
+    expect send("savar", request) == "ISSUED savar 17 1 {first}"
   })
 }
 

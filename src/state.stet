@@ -1,10 +1,15 @@
 // The register, which is all that the desk saves, and the one way to change it.
 import system
+import time
 import server/saved_state
 import server/store
 import ./birth { Birth, Code }
 import ./forms { Form, FormId, FormNumber, Forms, Revision }
 import ./number { Serial }
+
+// The most revisions that an office's forms may have in all, so that one office can't fill the
+// store.
+const office_quota = 200_000
 
 pub type Decision =
   | new           // It's a birth of its own.
@@ -40,6 +45,7 @@ pub type Refusal =
   | no_such_number
   | other_order
   | has_duplicates
+  | future_date
   | full
 
 pub State is saved_state.Stored {
@@ -77,9 +83,16 @@ pub fn State.matches(self, id: FormId, after: FormId?, limit: Size) -> List<Form
 }
 
 // Makes a change, unless it has been made already, and returns the form as it now is.
-pub fn State.apply(edit self, change: Change) -> Form fails Refusal {
+pub fn State.apply(edit self, change: Change, today: time.Date, quota: Int = office_quota) -> Form
+    fails Refusal {
   Change { id, revision, action } = change
   if @history.get((id.0, id.1, revision)) == action { return @form(id) }
+
+  // These come second, so that a retransmission is answered even if the clock has been set back.
+  if action is :register(birth) | :correct(birth) {
+    if birth.date > today { fail :future_date }
+    if @history.count_under(id.0) >= quota { fail :full }
+  }
 
   var form = match action {
     :register(birth) => @register(id, birth)

@@ -1,0 +1,48 @@
+const today = time.Date { year: 2027, month: 1, day: 7 }
+const rina = Birth { date: today, place: "savar", mother: "m1", father: "f1", order: 1 }
+
+fn filing(office: Code, form: FormNumber) -> Change {
+  Change { id: (office, form), revision: 0, action: :register(rina) }
+}
+
+test "an office's quota doesn't stop its retransmissions, a registrar or another office" {
+  var state = State {}
+  for form in 0..2 { _ = state.apply(filing("savar", form), today, quota: 2) }
+
+  correction = Change { id: ("savar", 1), revision: 1, action: :correct(rina) }
+  expect state.apply(filing("savar", 2), today, quota: 2) fails :full
+  expect state.apply(correction, today, quota: 2) fails :full
+
+  decision = Change { ..correction, action: :decide("nasrin", :new) }
+  expect state.apply(filing("savar", 0), today, quota: 2).standing == :issued
+  expect state.apply(decision, today, quota: 2).standing == :issued
+  expect state.apply(filing("savar-2", 0), today, quota: 2).standing == :held
+}
+
+// Returns whether the store's rules allow this edit, once Savar's form 1 has the first number.
+fn is_allowed(make_edit: fn(edit State)) -> Bool {
+  var before = State {}
+  _ = before.apply(filing("savar", 1), today)
+
+  var after = copy before, tx = saved_state.fake_tx("", Moment.epoch())
+  make_edit(edit after)
+  saved_state.run_rules(before, after, edit tx)
+  tx.broken_rule is none
+}
+
+test "the store refuses to forget a request, or to move a number" {
+  id: FormId = ("savar", 1)
+  expect is_allowed(state => {
+    _ = state.forms.update(id, form => { form.birth.order = 2 })
+  })
+
+  expect not is_allowed(state => state.history.remove(("savar", 1, 0)))
+  expect not is_allowed(state => state.owners.put(number.first_serial, Owner {
+    form: ("savar", 2),
+  }))
+
+  expect not is_allowed(state => state.forms.remove(id))
+  expect not is_allowed(state => {
+    _ = state.forms.update(id, form => { form.serial = number.max_serial })
+  })
+}
