@@ -354,3 +354,51 @@ test "a long list comes in pages" {
     expect send("nasrin", "{list} AFTER teknaf 7") == "LIST 5 END\n{lines[1..].join("\n")}"
   })
 }
+
+// ## Faults
+
+// This runs many times, with a crash, a power loss, a full disk or a failed sync at each write.
+test "whatever fails, a reply stays true, and a form that's sent again has one number" {
+  with_server(() => {
+    requests = [
+      "REGISTER savar 17 {rina}",
+      "REGISTER savar 17 {rina}",
+      "REGISTER savar 18 {rinas_twin}",
+    ]
+    replies = simulate(() => tasks.map_index(3, i => send("savar", requests[i], link: i)))
+
+    // A form that was lost would now find that this one has taken its number.
+    other = send("teknaf", "REGISTER teknaf 1 {karim}")
+    power_loss()
+    start([])
+
+    retries = requests.map(request => send("savar", request, link: 9))
+    for i, reply in replies { expect reply is "" | "ERR try_again" or reply == retries[i] }
+
+    expect retries[0] == retries[1]
+    numbers = [other, retries[0], retries[2]].map(reply => Text(reply.last_bytes(11)))
+    expect numbers.sorted() == [first, second, "10000000034"]
+  })
+}
+
+test "whatever fails, a decision and a correction are each made once" {
+  with_held_form(() => {
+    decision = "DECIDE teknaf 5 1 NEW"
+    correction = "CORRECT savar 17 1 {karim}"
+    (decided, corrected) =
+      simulate(() => tasks.all(() => send("nasrin", decision), () => send("savar", correction)))
+    power_loss()
+    start([])
+
+    if decided is not ("" | "ERR try_again") {
+      expect send("habib", "SHOW teknaf 5") == "{decided} {rina}"
+    }
+
+    if corrected is not ("" | "ERR try_again") {
+      expect send("habib", "SHOW savar 17") == "{corrected} {karim}"
+    }
+
+    expect send("nasrin", decision, link: 1) == "ISSUED teknaf 5 2 {second}"
+    expect send("savar", correction, link: 1) == "ISSUED savar 17 2 {first}"
+  })
+}

@@ -35,3 +35,9 @@ test "the longest page fits in a datagram" {
   expect "{long} {describe_page(List.filled(page_size + 1, (id, form)))}\n".size
     <= max_datagram_size
 }
+
+test "no datagram makes the reader panic" (datagram: List<u8>, words: List<Text>) {
+  _ = open(datagram)
+  verb = each("REGISTER", "CORRECT", "DECIDE", "SHOW", "QUEUE", "MATCHES")
+  _ = read("{verb} {each("", "savar 1", "savar 1 1")} {words.join(" ")}") catch _ {}
+}

@@ -37,6 +37,8 @@ pub State is store.Tables
 
 pub const database = saved_state.Database<State>.new()
 
+pub fn State.new() -> State { State {} }
+
 // Why a request changed nothing. README.md explains each.
 pub type Refusal =
   | form_in_use
