@@ -319,6 +319,13 @@ test "a correction never leaves twins with one number" {
   })
 }
 
+test "a correction can't quietly turn a merged form into another child's" {
+  with_held_form(() => {
+    expect send("nasrin", "DECIDE teknaf 5 1 SAME {first}") == "DUPLICATE teknaf 5 2 {first}"
+    expect send("savar", "CORRECT savar 17 1 {karim}") == "HELD savar 17 2"
+  })
+}
+
 // ## Reading
 
 test "an office reads only its own forms, and a registrar reads any" {

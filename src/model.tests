@@ -71,8 +71,13 @@ fn Model.outcome(self, change: Change) -> Row? {
     :register(_) => if @matches(row).is_empty() { :issued } else { :held }
     :correct(birth) => {
       if has_duplicates and birth.order != row.birth.order { return none }
+      merges_stand = not has_duplicates or may_be_one_birth(row.birth, birth)
       row.birth = birth
-      if row.standing == :issued and @matches(row).is_empty() { :issued } else { :held }
+      if row.standing == :issued and merges_stand and @matches(row).is_empty() {
+        :issued
+      } else {
+        :held
+      }
     }
     :decide(_, :new) => :issued
     :decide(_, :reject) => if has_duplicates { return none } else { :rejected }

@@ -3,7 +3,7 @@ import system
 import time
 import server/saved_state
 import server/store
-import ./birth { Birth, Code }
+import ./birth { Birth, Code, resembles }
 import ./forms { Form, FormId, FormNumber, Forms, Revision }
 import ./number { Serial }
 
@@ -123,10 +123,17 @@ fn State.register(edit self, id: FormId, birth: Birth) -> Form fails Refusal {
 
 // A correction can put a form under review, but never takes it out.
 fn State.correct(self, id: FormId, form: Form, birth: Birth) -> Form fails Refusal {
-  if birth.order != form.birth.order { @check_no_duplicates(form) }
+  has_duplicates = @has_duplicates(form)
+  if has_duplicates and birth.order != form.birth.order { fail :has_duplicates }
   corrected = Form { ..form, birth }
-  if form.standing is :issued and not @is_suspected(id, corrected) { return corrected }
-  Form { ..corrected, standing: :held }
+
+  // If it may now describe another child, its duplicates have been merged with that child.
+  doubts_merge = has_duplicates and not resembles(form.birth, birth)
+  if doubts_merge or form.standing is not :issued or @is_suspected(id, corrected) {
+    return Form { ..corrected, standing: :held }
+  }
+
+  corrected
 }
 
 fn State.decide(edit self, id: FormId, form: Form, decision: Decision) -> Form fails Refusal {
@@ -137,11 +144,11 @@ fn State.decide(edit self, id: FormId, form: Form, decision: Decision) -> Form f
       original = @form(owner)
       if owner == id or original.standing is not :issued { fail :no_such_number }
       if original.birth.order != form.birth.order { fail :other_order }
-      @check_no_duplicates(form)
+      if @has_duplicates(form) { fail :has_duplicates }
       Form { ..form, standing: :duplicate(serial) }
     }
     :reject => {
-      @check_no_duplicates(form)
+      if @has_duplicates(form) { fail :has_duplicates }
       Form { ..form, standing: :rejected }
     }
   }
@@ -151,11 +158,9 @@ fn State.is_suspected(self, id: FormId, form: Form) -> Bool {
   not forms.suspects(@forms, id, form, limit: 1).is_empty()
 }
 
-// Other offices have been given this form's number if their forms are duplicates of it.
-fn State.check_no_duplicates(self, form: Form) fails Refusal {
-  if form.serial is some(serial) and @forms.count_by(it => it.original, serial) > 0 {
-    fail :has_duplicates
-  }
+// Returns whether other forms have been given this one's number.
+fn State.has_duplicates(self, form: Form) -> Bool {
+  form.serial is some(serial) and @forms.count_by(it => it.original, serial) > 0
 }
 
 // Returns the form with a number of its own, which is the one that it had before, if any.
