@@ -1,0 +1,107 @@
+#!/usr/bin/env python3
+"""Drives the built server over real sockets, with lost and repeated datagrams and a kill.
+
+The test runner sets PROGRAM and PORT. An argument sets how many forms each office files.
+"""
+import os
+import random
+import socket
+import subprocess
+import sys
+import time
+
+FORMS = int(sys.argv[1]) if len(sys.argv) > 1 else 10_000
+PORT = int(os.environ["PORT"])
+IN_FLIGHT = 64
+
+
+def token(name):
+    return f"{name}-0123456789abcdef"
+
+
+def launch(port):
+    return subprocess.Popen(
+        [os.environ["PROGRAM"], "--listen", f"127.0.0.1:{port}", "--data", "data"],
+        env={
+            **os.environ,
+            "OFFICES": f"savar:{token('savar')},teknaf:{token('teknaf')}",
+            "REGISTRARS": f"nasrin:{token('nasrin')}",
+        },
+        stdout=subprocess.PIPE,
+    )
+
+
+def start():
+    server = launch(PORT)
+    assert server.stdout.readline().startswith(b"listening"), "the server didn't start"
+    return server
+
+
+def ask(caller, requests, stop_after=None):
+    """Sends each request until it's answered, and returns the replies by position."""
+    replies, waiting, unsent = {}, set(), list(reversed(range(len(requests))))
+    deadline = time.monotonic() + 600
+    with socket.socket(socket.AF_INET, socket.SOCK_DGRAM) as link:
+        link.settimeout(0.05)
+
+        def send(tag):
+            datagram = f"{tag} {token(caller)} {requests[tag]}".encode()
+            for _ in range(random.choice([1, 1, 1, 2])):
+                link.sendto(datagram, ("127.0.0.1", PORT))
+
+        while len(replies) < (stop_after or len(requests)):
+            assert time.monotonic() < deadline, "the server stopped answering"
+            while unsent and len(waiting) < IN_FLIGHT:
+                waiting.add(unsent[-1])
+                send(unsent.pop())
+            try:
+                tag, reply = link.recv(1200).decode().rstrip().split(" ", 1)
+            except socket.timeout:
+                for tag in waiting:
+                    send(tag)
+                continue
+            if random.random() < 0.02:  # The link lost it.
+                continue
+            if reply == "ERR try_again":
+                continue
+            assert replies.setdefault(int(tag), reply) == reply, "two replies to one request differ"
+            waiting.discard(int(tag))
+    return replies
+
+
+def reports(office):
+    """Pairs of twins, who all share a date and a place, as is hardest for the search."""
+    return [
+        f"REGISTER {office} {i} 2020-01-01 dhaka m{i // 2:031} f{i // 2:031} {1 + i % 2}"
+        for i in range(FORMS)
+    ]
+
+
+random.seed(1)
+server = start()
+try:
+    assert launch(0).wait(30) == 3, "a second server opened the same data"
+
+    before_kill = ask("savar", reports("savar"), stop_after=FORMS // 2)
+    server.kill()
+    server.wait()
+    server = start()
+
+    issued = ask("savar", reports("savar"))
+    assert before_kill.items() <= issued.items(), "a reply changed after the kill"
+    serials = sorted(int(reply.split()[4][:-1]) for reply in issued.values())
+    assert serials == [1_000_000_001 + i for i in range(FORMS)], "a number was skipped or repeated"
+
+    # The last is a foundling, who resembles every first twin.
+    foundling = f"REGISTER teknaf {FORMS - 1} 2020-01-01 dhaka - - 1"
+    held = ask("teknaf", reports("teknaf")[:-1] + [foundling])
+    assert held == {i: f"HELD teknaf {i} 1" for i in range(FORMS)}, "a second report wasn't held"
+
+    largest = "QUEUE".ljust(1200 - len(f"0 {token('nasrin')} "))
+    for request in [largest, f"MATCHES teknaf {FORMS - 1}"]:
+        assert ask("nasrin", [request])[0].startswith("LIST 5 MORE\n"), request
+
+    server.terminate()
+    assert server.wait(30) == 0, "the server didn't stop cleanly"
+finally:
+    server.kill()
