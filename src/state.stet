@@ -54,16 +54,19 @@ pub State is saved_state.Stored {
   // This runs after every change, and nothing is saved if a rule is broken.
   fn rules(before: State, after: State, edit tx: saved_state.Tx) {
     history_is_fixed = after.history.all_old_rows(before.history, _ => false)
-    tx.guard_rule("no request is ever forgotten", history_is_fixed)
+    kept_history_is_fixed = tx.keeps_rule("no request is ever forgotten", history_is_fixed)
+    proved require kept_history_is_fixed
 
     owners_are_fixed = after.owners.all_old_rows(before.owners, _ => false)
-    tx.guard_rule("a number never moves to another form", owners_are_fixed)
+    kept_owners_are_fixed = tx.keeps_rule("a number never moves to another form", owners_are_fixed)
+    proved require kept_owners_are_fixed
 
     numbers_are_kept = after.forms.all_changes(before.forms, (_, was, now) => {
       now is some(form) and (was?.serial is none or was?.serial == form.serial)
     })
 
-    tx.guard_rule("a form is never removed, or given a second number", numbers_are_kept)
+    kept_numbers_are_kept = tx.keeps_rule("a form is never removed, or given a second number", numbers_are_kept)
+    proved require kept_numbers_are_kept
   }
 }
 
@@ -87,6 +90,25 @@ pub fn State.matches(self, id: FormId, after: FormId?, limit: Size) -> List<Form
 // Makes a change, unless it has been made already, and returns the form as it now is.
 pub fn State.apply(edit self, change: Change, today: time.Date, quota: Int = office_quota) -> Form
     fails Refusal {
+  spec key = (change.id.0, change.id.1, change.revision)
+  spec was = (old @forms).row(change.id)
+
+  // A request that's accepted is remembered, and sending it again changes nothing.
+  claim if succeeds { @history.row(key) == change.action and @forms.row(change.id) == result }
+  claim if (old @history).row(key) == change.action {
+    identical(self, old self) and succeeds == (was is not none)
+  }
+
+  // A refusal changes nothing, and no request changes a form other than its own.
+  claim if fails { identical(self, old self) }
+  claim @forms.differs_only_at(old @forms, change.id)
+
+  // Only a registrar merges a form, or lets it out of review.
+  claim if succeeds and change.action is not :decide(_, _) and result != was {
+    result.standing is :held
+      or (result.standing is :issued and (was is none or was?.standing == :issued))
+  }
+
   Change { id, revision, action } = change
   if @history.get((id.0, id.1, revision)) == action { return @form(id) }
 
