@@ -19,6 +19,15 @@ pub type Standing =
 pub data Form { birth: Birth, standing: Standing, serial: Serial?, revision: Revision }
   where standing is not :issued or serial is not none
 
+// Returns the number that the form's office is given.
+pub fn Form.number(self) -> Serial? {
+  match @standing {
+    :issued => @serial
+    :duplicate(serial) => serial
+    :held | :rejected => none
+  }
+}
+
 // Every form in a range that `suspects` walks resembles the birth that it's looking for. So a
 // search stays quick even if thousands of births share a date and a place.
 pub data FormIndexes {

@@ -112,13 +112,15 @@ fn parse_parent(word: Str) -> Parent? fails Malformed {
 fn parse_order(word: Str) -> BirthOrder? { BirthOrder.of(try word.parse_digits(10)) }
 
 pub fn describe(id: FormId, form: Form) -> Text {
-  subject = "{id.0} {id.1} {form.revision}"
-  match form.standing {
-    :issued => "ISSUED {subject} {number.format(form.serial else panic("it was issued one"))}"
-    :held => "HELD {subject}"
-    :duplicate(serial) => "DUPLICATE {subject} {number.format(serial)}"
-    :rejected => "REJECTED {subject}"
+  word = match form.standing {
+    :issued => "ISSUED"
+    :held => "HELD"
+    :duplicate(_) => "DUPLICATE"
+    :rejected => "REJECTED"
   }
+
+  text = "{word} {id.0} {id.1} {form.revision}"
+  if form.number() is some(serial) { "{text} {number.format(serial)}" } else { text }
 }
 
 pub fn describe_in_full(id: FormId, form: Form) -> Text {

@@ -65,8 +65,44 @@ pub State is saved_state.Stored {
       now is some(form) and (was?.serial is none or was?.serial == form.serial)
     })
 
-    kept_numbers_are_kept = tx.keeps_rule("a form is never removed, or given a second number", numbers_are_kept)
+    kept_numbers_are_kept =
+      tx.keeps_rule("a form is never removed, or given a second number", numbers_are_kept)
     proved require kept_numbers_are_kept
+
+    if not tx.skips_proof {
+      proved require if before.is_valid() { after.is_valid() }
+    }
+  }
+}
+
+// `owners` agrees with the forms, and a duplicate has the birth order of its number's owner.
+spec fn State.is_valid(self) -> Bool {
+  (every serial: Serial {
+    if @owners.row(serial) is some(owner) { @forms.row(owner.form)?.serial == serial }
+  })
+    and every id: FormId {
+      if @forms.row(id) is some(form) {
+        (if form.serial is some(serial) { @owners.row(serial)?.form == id })
+          and if form.standing is :duplicate(serial) {
+            @owners.row(serial) is some(owner)
+              and @forms.row(owner.form)?.birth.order == form.birth.order
+          }
+      }
+    }
+}
+
+pub proof fn new_state_is_valid() { claim State {}.is_valid() }
+
+// Two forms have one number only if they have one birth order, and a registrar merged one of them.
+pub proof fn numbers_are_not_shared(state: State, a: FormId, b: FormId) {
+  require state.is_valid() and a != b
+
+  claim if state.forms.row(a) is some(first)
+      and state.forms.row(b) is some(second)
+      and first.number() is not none
+      and first.number() == second.number() {
+    first.birth.order == second.birth.order
+      and (first.standing is :duplicate(_) or second.standing is :duplicate(_))
   }
 }
 
@@ -94,7 +130,10 @@ pub fn State.apply(edit self, change: Change, today: time.Date, quota: Int = off
   spec was = (old @forms).row(change.id)
 
   // A request that's accepted is remembered, and sending it again changes nothing.
-  claim if succeeds { @history.row(key) == change.action and @forms.row(change.id) == result }
+  claim if succeeds {
+    @history.row(key) == change.action and @forms.row(change.id) == result
+  }
+
   claim if (old @history).row(key) == change.action {
     identical(self, old self) and succeeds == (was is not none)
   }
@@ -108,6 +147,8 @@ pub fn State.apply(edit self, change: Change, today: time.Date, quota: Int = off
     result.standing is :held
       or (result.standing is :issued and (was is none or was?.standing == :issued))
   }
+
+  claim if (old self).is_valid() { @is_valid() }
 
   Change { id, revision, action } = change
   if @history.get((id.0, id.1, revision)) == action { return @form(id) }
