@@ -19,6 +19,18 @@ pub const max_days_apart = 180
 
 // Returns whether two forms may be reports of the same birth.
 pub fn resembles(a: Birth, b: Birth) -> Bool {
+  // Twins are never suspected, and one mother's child reported twice for one day always is.
+  claim if a.order != b.order { not result }
+  claim if a.order == b.order
+      and a.date == b.date
+      and a.mother is not none
+      and a.mother == b.mother {
+    result
+  }
+
+  // So is a copy of any form, even one that names no parent.
+  claim if a == b { result }
+
   if a.order != b.order { return false }
   if share_a_parent(a, b) {
     return time.days_between(a.date, b.date).abs() <= max_days_apart
@@ -26,6 +38,9 @@ pub fn resembles(a: Birth, b: Birth) -> Bool {
 
   a.date == b.date and a.place == b.place and a.named().leaves_room_for(b.named())
 }
+
+// It doesn't matter which report arrives first.
+pub proof fn resemblance_is_mutual(a: Birth, b: Birth) { claim resembles(a, b) == resembles(b, a) }
 
 // The mother and the father may have been written in each other's places.
 fn share_a_parent(a: Birth, b: Birth) -> Bool { b.has_parent(a.mother) or b.has_parent(a.father) }

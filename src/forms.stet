@@ -1,6 +1,6 @@
 // The forms that offices have filed, and the search among them for reports of the same birth.
 import server/store
-import ./birth { Birth, Code, Named, max_days_apart, resembles }
+import ./birth { Birth, Code, Named, Parent, max_days_apart, resembles }
 import ./number { Serial }
 
 pub type FormNumber = Int where 0 <= it
@@ -52,43 +52,63 @@ pub FormIndexes is store.Indexes<FormId, Form> {
 
 pub type Forms = store.Table<FormId, Form, store.InMemory, FormIndexes>
 
-// A search for the other forms that may report the same birth as this one.
-type Search { id: FormId, form: Form, limit: Int, found: List<FormId> = [] }
+// Returns whether this is a reason to hold `form`. It isn't once a registrar has merged it into
+// that.
+pub fn Form.casts_doubt_on(self, form: Form) -> Bool {
+  is_merged = @standing is :duplicate(serial) and serial == form.serial
+  @standing is not :rejected and not is_merged and resembles(form.birth, @birth)
+}
 
-// Returns up to `limit` forms that this one may duplicate. Some may come more than once.
+pub spec fn is_suspect(forms: Forms, id: FormId, form: Form, other_id: FormId) -> Bool {
+  other_id != id and forms.row(other_id) is some(other) and other.casts_doubt_on(form)
+}
+
+// Returns the forms that this one may duplicate, some of them more than once. Each walk of an index
+// stops once it has found `limit`.
 pub fn suspects(forms: Forms, id: FormId, form: Form, limit: Int) -> List<FormId> {
-  var search = Search { id, form, limit }
-  if form.birth.mother is some(parent) { search.by_parent(forms, parent) }
-  if form.birth.father is some(parent) { search.by_parent(forms, parent) }
+  claim every other in result { is_suspect(forms, id, form, other) }
+
+  // The prover can't follow a range of the `parent` index, so this is only tested.
+  tested claim if result.is_empty() {
+    every other in forms.all().keys() { not is_suspect(forms, id, form, other) }
+  }
+
+  var found = List<FormId>()
+  if form.birth.mother is some(parent) { found += by_parent(forms, id, form, parent, limit) }
+  if form.birth.father is some(parent) { found += by_parent(forms, id, form, parent, limit) }
   for named in Named.all {
-    if form.birth.named().leaves_room_for(named) { search.by_place(forms, named) }
+    if form.birth.named().leaves_room_for(named) {
+      found += by_place(forms, id, form, named, limit)
+    }
   }
 
-  search.found
+  found
 }
 
-fn Search.by_parent(edit self, forms: Forms, parent: Str) {
-  order = @form.birth.order
-  day = @form.birth.date.day_number()
-  earliest = (parent, order, day - max_days_apart)
-  latest = (parent, order, day + max_days_apart)
+fn by_parent(forms: Forms, id: FormId, form: Form, parent: Parent, limit: Int) -> List<FormId> {
+  claim every other in result { is_suspect(forms, id, form, other) }
+
+  day = form.birth.date.day_number()
+  earliest = (parent, form.birth.order, day - max_days_apart)
+  latest = (parent, form.birth.order, day + max_days_apart)
+  var found = List<FormId>()
   for row in forms.all_by(it => it.parent).from(earliest).through(latest) {
-    if @found.size >= @limit { return }
-    @consider(row.key(), row.value())
+    if row.key() != id and row.value().casts_doubt_on(form) { found.push(row.key()) }
+    if found.size >= limit { break }
   }
+
+  found
 }
 
-fn Search.by_place(edit self, forms: Forms, named: Named) {
-  key = (@form.birth.place, @form.birth.order, @form.birth.date.day_number(), named.name)
+fn by_place(forms: Forms, id: FormId, form: Form, named: Named, limit: Int) -> List<FormId> {
+  claim every other in result { is_suspect(forms, id, form, other) }
+
+  key = (form.birth.place, form.birth.order, form.birth.date.day_number(), named.name)
+  var found = List<FormId>()
   for row in forms.all_with_key(it => it.place, key) {
-    if @found.size >= @limit { return }
-    @consider(row.key(), row.value())
+    if row.key() != id and row.value().casts_doubt_on(form) { found.push(row.key()) }
+    if found.size >= limit { break }
   }
-}
 
-fn Search.consider(edit self, id: FormId, other: Form) {
-  // A registrar has already settled this pair.
-  if other.standing is :duplicate(serial) and serial == @form.serial { return }
-
-  if id != @id and resembles(@form.birth, other.birth) { @found.push(id) }
+  found
 }

@@ -148,6 +148,16 @@ pub fn State.apply(edit self, change: Change, today: time.Date, quota: Int = off
       or (result.standing is :issued and (was is none or was?.standing == :issued))
   }
 
+  // A new form is saved as it was sent, and is held only if it resembles one that wasn't rejected.
+  claim if succeeds and was is none { change.action == :register(result.birth) }
+  claim if succeeds and was is none and result.standing is :held {
+    any other: FormId {
+      (old @forms).row(other) is some(earlier)
+        and earlier.standing is not :rejected
+        and resembles(result.birth, earlier.birth)
+    }
+  }
+
   claim if (old self).is_valid() { @is_valid() }
 
   Change { id, revision, action } = change
