@@ -26,8 +26,14 @@ const damm: [[Digit; 10]; 10] = [
 fn check_digit(digits: [u8]) -> Digit {
   require digits.all(c => c.is_digit())
 
+  claim result == damm_of(digits)
+
   var check: Digit = 0
-  for c in digits { check = damm[check][c - '0'] }
+  for at, c in digits {
+    invariant check == damm_of(digits[..at])
+
+    check = damm[check][c - '0']
+  }
 
   check
 }
@@ -38,6 +44,63 @@ pub fn format(serial: Serial) -> Text {
 }
 
 pub fn parse(text: [u8]) -> Serial? {
+  claim if result is not none { text.all(c => c.is_digit()) and damm_of(text) == 0 }
+
   if text.size != 11 or not text.all(c => c.is_digit()) or check_digit(text) != 0 { return none }
   Serial.of(try text[..10].parse_digits(10))
+}
+
+// ## What the check digit catches
+
+// Of two texts of eleven digits that differ in one place, at most one is a number.
+pub proof fn wrong_digit_is_caught(head: [u8], a: u8, b: u8, tail: [u8]) {
+  require a.is_digit() and b.is_digit() and a != b and head.size + tail.size == 10
+
+  claim parse(head + [a] + tail) is none or parse(head + [b] + tail) is none
+
+  table_is_sound(damm_of(head), a - '0', b - '0')
+  stay_apart(head + [a], head + [b], tail)
+}
+
+// The same for two that differ by a swap of neighbors.
+pub proof fn swap_is_caught(head: [u8], a: u8, b: u8, tail: [u8]) {
+  require a.is_digit() and b.is_digit() and a != b and head.size + tail.size == 9
+
+  claim parse(head + [a] + [b] + tail) is none or parse(head + [b] + [a] + tail) is none
+
+  table_is_sound(damm_of(head), a - '0', b - '0')
+  prove damm_of(head + [a]) == damm[damm_of(head)][a - '0']
+  prove damm_of(head + [b]) == damm[damm_of(head)][b - '0']
+  stay_apart(head + [a] + [b], head + [b] + [a], tail)
+}
+
+// What `check_digit` works out. It skips any byte that isn't a digit.
+spec fn damm_of(text: [u8]) -> Int {
+  claim 0 <= result <= 9
+
+  last = text.last() else return 0
+  so_far = damm_of(text[..text.size - 1])
+  if last.is_digit() { damm[so_far][last - '0'] } else { so_far }
+}
+
+proof fn table_is_sound(c: Int, a: Int, b: Int) {
+  require 0 <= c <= 9 and 0 <= a <= 9 and 0 <= b <= 9 and a != b
+
+  claim damm[c][a] != damm[c][b] by { cases c }
+  claim damm[a][c] != damm[b][c] by { cases c }
+  claim damm[damm[c][a]][b] != damm[damm[c][b]][a] by { cases c }
+}
+
+proof fn stay_apart(a: [u8], b: [u8], tail: [u8]) {
+  require damm_of(a) != damm_of(b)
+
+  claim damm_of(a + tail) != damm_of(b + tail)
+
+  if tail.last() is some(last) {
+    spec rest = tail[..tail.size - 1]
+    stay_apart(a, b, rest)
+    if last.is_digit() {
+      table_is_sound(last - '0', damm_of(a + rest), damm_of(b + rest))
+    }
+  }
 }
