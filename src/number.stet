@@ -29,11 +29,7 @@ fn check_digit(digits: [u8]) -> Digit {
   claim result == damm_of(digits)
 
   var check: Digit = 0
-  for at, c in digits {
-    invariant check == damm_of(digits[..at])
-
-    check = damm[check][c - '0']
-  }
+  for c in digits { check = damm[check][c - '0'] }
 
   check
 }
@@ -69,8 +65,6 @@ pub proof fn swap_is_caught(head: [u8], a: u8, b: u8, tail: [u8]) {
   claim parse(head + [a] + [b] + tail) is none or parse(head + [b] + [a] + tail) is none
 
   table_is_sound(damm_of(head), a - '0', b - '0')
-  prove damm_of(head + [a]) == damm[damm_of(head)][a - '0']
-  prove damm_of(head + [b]) == damm[damm_of(head)][b - '0']
   stay_apart(head + [a] + [b], head + [b] + [a], tail)
 }
 
@@ -86,9 +80,9 @@ spec fn damm_of(text: [u8]) -> Int {
 proof fn table_is_sound(c: Int, a: Int, b: Int) {
   require 0 <= c <= 9 and 0 <= a <= 9 and 0 <= b <= 9 and a != b
 
-  claim damm[c][a] != damm[c][b] by { cases c }
-  claim damm[a][c] != damm[b][c] by { cases c }
-  claim damm[damm[c][a]][b] != damm[damm[c][b]][a] by { cases c }
+  claim damm[c][a] != damm[c][b]
+  claim damm[a][c] != damm[b][c]
+  claim damm[damm[c][a]][b] != damm[damm[c][b]][a]
 }
 
 proof fn stay_apart(a: [u8], b: [u8], tail: [u8]) {
