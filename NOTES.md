@@ -10,10 +10,23 @@ SPEC.md is a brief, so these were decided here. The owner may want them otherwis
 - **What does a number look like?** A ten-digit serial and a check digit. It holds no date or place, since those can be corrected. Serials count up, so a desk that's restored from an old copy of its data would issue some of them again.
 
 ## Rules that must always hold
-1. Sending the same request again never creates another number or changes anything, however late it arrives, and even after a restart.
+1. Sending an accepted request again never creates another number or changes anything, however late it arrives, and even after a restart.
 2. What the desk has told an office is never lost in a crash.
 3. Twins with different birth orders never share a number.
 4. A suspected duplicate gets no number until a registrar decides, and only a registrar can merge it.
 5. A number belongs to one form for ever, and a form never gets a second number of its own.
 6. A number with one wrong digit, or two neighboring digits swapped, is never taken for another.
 7. An office can read and change only its own forms, and can't decide a review.
+
+## Other rules
+- Requests are the same if they mean the same. The tag, the sender's address, spacing, the case of a code and leading zeros don't count. The same decision from another registrar is `stale`.
+- A refused request isn't remembered, so a later copy of it may be accepted.
+- A registrar can decide any form, and not only a held one, so a mistake can be reversed. A form that's made NEW again gets its old number back.
+- An issued form stays issued after a correction, unless it then resembles a form that isn't merged with it. That's so even if a registrar has told the two apart before.
+- An issued form is also held if others are merged with it and its corrected details don't resemble its old ones. Those others keep its number meanwhile.
+- Correcting a held, merged or rejected form leaves it held. A HELD reply never has a number.
+- Later forms are compared with a form's latest details, whether it's issued, held or merged.
+- A form can't give one reference for both parents.
+- An office's quota never stops a retransmission or a registrar.
+- A full or failing disk gives `ERR try_again`.
+- Tokens are read at startup. The server won't start if an office and a registrar share one, and one of under 16 bytes never gets a reply.

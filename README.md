@@ -1,3 +1,96 @@
 # Birth Registration Number Desk
 
-A UDP server that issues birth registration numbers over unreliable links.
+A UDP server that issues birth registration numbers over unreliable links. An office sends a form until it gets a reply. A retransmission gets the same number, a twin gets a new one, and a second report of a birth is held for a registrar.
+
+It's a pilot for invented records. Datagrams and their tokens aren't encrypted, so keep it on a private network.
+
+## Running it
+Build it with `stet build`, and start it with a token of at least 16 bytes for each office and registrar. Use random ones, and not these.
+
+```bash
+OFFICES=savar:savar-demo-token-1,teknaf:teknaf-demo-token-2 REGISTRARS=nasrin:nasrin-demo-token-3 \
+  tmp/main --listen 127.0.0.1:7400 --data data
+```
+
+In another bash shell:
+
+```bash
+exec 3<> /dev/udp/127.0.0.1/7400
+ask() { echo "$*" >&3; timeout 2 dd bs=1200 count=1 status=none <&3; }
+
+ask a savar-demo-token-1 REGISTER savar 17 2027-01-03 savar m501 f772 1
+# a ISSUED savar 17 1 10000000016
+ask a savar-demo-token-1 REGISTER savar 17 2027-01-03 savar m501 f772 1
+# a ISSUED savar 17 1 10000000016
+ask b savar-demo-token-1 REGISTER savar 18 2027-01-03 savar m501 f772 2
+# b ISSUED savar 18 1 10000000027
+ask c teknaf-demo-token-2 REGISTER teknaf 5 2027-01-04 dhaka m501 - 1
+# c HELD teknaf 5 1
+ask d nasrin-demo-token-3 MATCHES teknaf 5
+# d LIST 1 END
+# ISSUED savar 17 1 10000000016 2027-01-03 savar m501 f772 1
+ask e nasrin-demo-token-3 DECIDE teknaf 5 1 SAME 10000000016
+# e DUPLICATE teknaf 5 2 10000000016
+ask f savar-demo-token-1 CORRECT savar 17 1 2027-01-03 dhaka m501 f772 1
+# f ISSUED savar 17 2 10000000016
+```
+
+SIGTERM stops it. After the first start, set `DATA_THERE=1`, and it won't start again from the first number if its data goes missing.
+
+## The protocol
+A datagram is `TAG TOKEN REQUEST`, in at most 1,200 bytes, with spaces between the words. The tag is up to 32 printable ASCII characters of your choice. The reply begins with it, so use a new one for each request. A datagram with no tag and token gets no reply.
+
+| Request | From | What it does |
+|-|-|-|
+| `REGISTER office form DETAILS` | that office | Files a form |
+| `CORRECT office form revision DETAILS` | that office | Replaces its details |
+| `DECIDE office form revision NEW` | a registrar | Gives it a number of its own |
+| `DECIDE office form revision SAME number` | a registrar | Merges it with the birth that has this number |
+| `DECIDE office form revision REJECT` | a registrar | Turns it down |
+| `SHOW office form` | that office, or a registrar | Gives its standing and details |
+| `QUEUE [AFTER office form]` | a registrar | Lists the held forms |
+| `MATCHES office form [AFTER office form]` | a registrar | Lists the forms that it resembles |
+
+DETAILS is `yyyy-mm-dd place mother father order`. An office or a place is a code of up to 32 letters, digits and hyphens. A parent is up to 32 letters and digits, or `-` if unknown. Their case doesn't matter, but write names in lower case in OFFICES and REGISTRARS. `form` is a whole number, and `order` is the child's position in its delivery, from 1 to 99. `revision` is the one in the form's latest reply.
+
+A reply gives the form's standing **as it is now**, so sending a held form again shows how its review ended. If replies cross, believe the higher revision.
+
+    ISSUED office form revision number
+    HELD office form revision
+    DUPLICATE office form revision number
+    REJECTED office form revision
+
+A list is `LIST count END` or `LIST count MORE`, and then up to five forms, each on a line as SHOW gives it. A number is ten digits and a Damm check digit.
+
+**Send a request again if you get no reply or `ERR try_again`.** Any other `ERR` means that it changed nothing.
+
+| `ERR` | Why |
+|-|-|
+| `denied` | The token is unknown, or its owner may not do that |
+| `bad_request`, `bad_date`, `bad_number`, … | That part is malformed, or the check digit is wrong |
+| `future_date` | The birth is later than today in Bangladesh |
+| `form_in_use` | That form was filed with other details |
+| `no_such_form` | It was never filed |
+| `stale` | The form isn't at that revision, so look at it again |
+| `no_such_number` | No other form is ISSUED with that number |
+| `other_order` | The two forms have different birth orders |
+| `has_duplicates` | Other forms are merged with this one, so it can't be rejected, merged or given another birth order until a registrar decides those again |
+| `full` | The office's forms have 200,000 revisions in all, or the numbers have run out |
+
+A form is held if it has the birth order of another that wasn't rejected, and either
+- they have a parent in common, and their dates are at most 180 days apart, or
+- they have the same date and place, and there's no mother or father on both to tell them apart.
+
+## What's proved, and what's only tested
+These are proved, taking the store's word for how its tables behave:
+- An accepted request is never forgotten, and applying it again changes nothing. A refused one changes nothing either.
+- Forms with different birth orders never share a number, and two forms share one only if one of them was merged.
+- Only a DECIDE merges a form or takes it out of review, and no request changes a form other than the one that it names.
+- A number never moves to another form, and a form never gets a second number of its own. The store also checks this on every change.
+- A new form is held only if it resembles an earlier one, and twins never resemble each other.
+- If one digit of a valid number is changed, or two different neighbors are swapped, it's no longer valid.
+
+These are only tested:
+- That a form or a correction which resembles another is always held, and that good requests are accepted. Random runs compare the register with a slow model.
+- That replies stay true through crashes, power cuts, a bad disk and requests that arrive together. These are simulated, and test/run.py kills the built server amid lost and repeated datagrams.
+- Reading datagrams, wording replies and numbers, and who may send which request.
