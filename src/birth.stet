@@ -45,7 +45,7 @@ pub proof fn resemblance_is_mutual(a: Birth, b: Birth) { claim resembles(a, b) =
 // The mother and the father may have been written in each other's places.
 fn share_a_parent(a: Birth, b: Birth) -> Bool { b.has_parent(a.mother) or b.has_parent(a.father) }
 
-fn Birth.has_parent(self, parent: Parent?) -> Bool {
+pub fn Birth.has_parent(self, parent: Parent?) -> Bool {
   parent is not none and (parent == @mother or parent == @father)
 }
 

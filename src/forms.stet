@@ -31,11 +31,15 @@ pub fn Form.number(self) -> Serial? {
 // Every form in a range that `suspects` walks resembles the birth that it's looking for. So a
 // search stays quick even if thousands of births share a date and a place.
 pub data FormIndexes {
-  parent: store.Index<(Text, Int, Int)>,       // a parent, the birth order and the day
+  parent: store.Index<(Text, Int)>,            // a parent, and `order_and_day`
   place: store.Index<(Text, Int, Int, Text)>,  // the place, birth order, day and parents named
   held: store.Index<FormId>,                   // the forms that are waiting for a registrar
   original: store.Index<Serial>,               // the number that a duplicate was given
 }
+
+// Sorts by birth order, and then by day. It's one number because the prover can follow a range of
+// keys that have two parts, and not three.
+fn order_and_day(birth: Birth) -> Int { birth.order * 10_000_000 + birth.date.day_number() }
 
 pub FormIndexes is store.Indexes<FormId, Form> {
   fn add_keys(edit self, id: FormId, form: Form) {
@@ -44,8 +48,8 @@ pub FormIndexes is store.Indexes<FormId, Form> {
     if form.standing is :duplicate(serial) { @original.add(serial) }
 
     Birth { date, place, mother, father, order } = form.birth
-    if mother is some(parent) { @parent.add((parent, order, date.day_number())) }
-    if father is some(parent) { @parent.add((parent, order, date.day_number())) }
+    if mother is some(parent) { @parent.add((parent, order_and_day(form.birth))) }
+    if father is some(parent) { @parent.add((parent, order_and_day(form.birth))) }
     @place.add((place, order, date.day_number(), form.birth.named().name))
   }
 }
@@ -68,9 +72,9 @@ pub spec fn is_suspect(forms: Forms, id: FormId, form: Form, other_id: FormId) -
 pub fn suspects(forms: Forms, id: FormId, form: Form, limit: Int) -> List<FormId> {
   claim every other in result { is_suspect(forms, id, form, other) }
 
-  // The prover can't follow a range of the `parent` index, so this is only tested.
-  tested claim if result.is_empty() {
-    every other in forms.all().keys() { not is_suspect(forms, id, form, other) }
+  // It misses none, unless it has found `limit` already.
+  claim every other: FormId {
+    if is_suspect(forms, id, form, other) { result.has(other) or result.size >= limit }
   }
 
   var found = List<FormId>()
@@ -86,13 +90,24 @@ pub fn suspects(forms: Forms, id: FormId, form: Form, limit: Int) -> List<FormId
 }
 
 fn by_parent(forms: Forms, id: FormId, form: Form, parent: Parent, limit: Int) -> List<FormId> {
-  claim every other in result { is_suspect(forms, id, form, other) }
+  proved require form.birth.has_parent(parent)
 
-  day = form.birth.date.day_number()
-  earliest = (parent, form.birth.order, day - max_days_apart)
-  latest = (parent, form.birth.order, day + max_days_apart)
+  claim every other in result { is_suspect(forms, id, form, other) }
+  claim every other: FormId {
+    if is_suspect(forms, id, form, other) and names_parent(forms, other, parent) {
+      result.has(other) or result.size >= limit
+    }
+  }
+
+  at = order_and_day(form.birth)
   var found = List<FormId>()
-  for row in forms.all_by(it => it.parent).from(earliest).through(latest) {
+  for row in walk_children(forms, parent, at - max_days_apart, at + max_days_apart) {
+    invariant every other: FormId {
+      if is_suspect(forms, id, form, other) and names_parent(forms, other, parent) {
+        found.has(other) or _rest.rows_left().get(other) is not none
+      }
+    }
+
     if row.key() != id and row.value().casts_doubt_on(form) { found.push(row.key()) }
     if found.size >= limit { break }
   }
@@ -100,15 +115,71 @@ fn by_parent(forms: Forms, id: FormId, form: Form, parent: Parent, limit: Int) -
   found
 }
 
+type ParentWalk = store.Iter<FormId, Form, store.InMemory, store.ByIndex<(Text, Int)>>
+
+// Walks the forms that name this parent, and whose `order_and_day` is from `first` to `last`.
+fn walk_children(forms: Forms, parent: Parent, first: Int, last: Int) -> ParentWalk {
+  claim every id: FormId {
+    if forms.row(id) is some(form)
+        and form.standing is not :rejected
+        and form.birth.has_parent(parent)
+        and first <= order_and_day(form.birth) <= last {
+      result.rows_left().get(id) is not none
+    }
+  }
+
+  walk = forms.all_by(it => it.parent).from((parent, first)).through((parent, last))
+  prove every id: FormId, at: Int {
+    if forms.rows_with(it => it.parent, (parent, at)).get(id) is not none and first <= at <= last {
+      walk.plan.rows.get(id) is not none
+    }
+  } by {
+    cases at == last
+  }
+
+  prove every id: FormId {
+    if forms.row(id) is some(form)
+        and form.standing is not :rejected
+        and form.birth.has_parent(parent) {
+      forms.rows_with(it => it.parent, (parent, order_and_day(form.birth))).get(id) is not none
+    }
+  }
+
+  walk
+}
+
 fn by_place(forms: Forms, id: FormId, form: Form, named: Named, limit: Int) -> List<FormId> {
   claim every other in result { is_suspect(forms, id, form, other) }
+  claim every other: FormId {
+    if is_suspect(forms, id, form, other) and is_beside(forms, other, form.birth, named) {
+      result.has(other) or result.size >= limit
+    }
+  }
 
   key = (form.birth.place, form.birth.order, form.birth.date.day_number(), named.name)
   var found = List<FormId>()
   for row in forms.all_with_key(it => it.place, key) {
+    invariant every other: FormId {
+      if is_suspect(forms, id, form, other) and is_beside(forms, other, form.birth, named) {
+        found.has(other) or _rest.rows_left().get(other) is not none
+      }
+    }
+
     if row.key() != id and row.value().casts_doubt_on(form) { found.push(row.key()) }
     if found.size >= limit { break }
   }
 
   found
+}
+
+spec fn names_parent(forms: Forms, id: FormId, parent: Parent) -> Bool {
+  forms.row(id) is some(form) and form.birth.has_parent(parent)
+}
+
+// Whether the form has this birth's date and place, and names just these parents.
+spec fn is_beside(forms: Forms, id: FormId, birth: Birth, named: Named) -> Bool {
+  forms.row(id) is some(form)
+    and form.birth.date == birth.date
+    and form.birth.place == birth.place
+    and form.birth.named() == named
 }
