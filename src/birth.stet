@@ -31,6 +31,17 @@ pub fn resembles(a: Birth, b: Birth) -> Bool {
   // So is a copy of any form, even one that names no parent.
   claim if a == b { result }
 
+  // The whole rule, as README.md gives it.
+  claim result == {
+    parents_in_common = (a.mother is not none and (a.mother == b.mother or a.mother == b.father))
+      or (a.father is not none and (a.father == b.mother or a.father == b.father))
+    can_be_told_apart = (a.mother is not none and b.mother is not none)
+      or (a.father is not none and b.father is not none)
+    a.order == b.order
+      and ((parents_in_common and -180 <= a.date.day_number() - b.date.day_number() <= 180)
+        or (a.date == b.date and a.place == b.place and not can_be_told_apart))
+  }
+
   if a.order != b.order { return false }
   if share_a_parent(a, b) {
     return time.days_between(a.date, b.date).abs() <= max_days_apart

@@ -1,4 +1,6 @@
 // The register, which is all that the desk saves, and the one way to change it.
+part state_spec
+
 import system
 import time
 import server/saved_state
@@ -128,6 +130,7 @@ pub fn State.apply(edit self, change: Change, today: time.Date, quota: Int = off
     fails Refusal {
   spec key = (change.id.0, change.id.1, change.revision)
   spec was = (old @forms).row(change.id)
+  spec is_new = (old @history).row(key) != change.action
 
   // A request that's accepted is remembered, and sending it again changes nothing.
   claim if succeeds {
@@ -148,13 +151,39 @@ pub fn State.apply(edit self, change: Change, today: time.Date, quota: Int = off
       or (result.standing is :issued and (was is none or was?.standing == :issued))
   }
 
-  // A new form is saved as it was sent, and is held only if it resembles one that wasn't rejected.
+  // A new form is saved as it was sent. It's held if it resembles another, and otherwise issued.
   claim if succeeds and was is none { change.action == :register(result.birth) }
-  claim if succeeds and was is none and result.standing is :held {
-    any other: FormId {
-      (old @forms).row(other) is some(earlier)
-        and earlier.standing is not :rejected
-        and resembles(result.birth, earlier.birth)
+  claim if succeeds and was is none {
+    if (old self).has_lookalike(change.id, result.birth, none) {
+      result.standing is :held and result.serial is none
+    } else {
+      result.standing is :issued
+    }
+  }
+
+  // So is a correction, but it also holds a form that wasn't issued, or whose merges are in doubt.
+  claim if succeeds and is_new and change.action is :correct(birth) {
+    was is some(form)
+      and result.birth == birth
+      and result.serial == form.serial
+      and if form.standing is not :issued
+          or (old self).has_lookalike(change.id, birth, form.serial)
+          or ((old self).is_merged_into(form) and not resembles(form.birth, birth)) {
+            result.standing is :held
+          } else {
+            result.standing is :issued
+          }
+  }
+
+  // Whatever an office sends, it can't bring about two issued forms that may be one child's.
+  claim if succeeds
+      and is_new
+      and change.action is not :decide(_, _)
+      and result.standing is :issued {
+    every other: FormId {
+      if other != change.id and @forms.row(other) is some(form) and form.standing is :issued {
+        not resembles(form.birth, result.birth)
+      }
     }
   }
 
@@ -228,11 +257,15 @@ fn State.decide(edit self, id: FormId, form: Form, decision: Decision) -> Form f
 }
 
 fn State.is_suspected(self, id: FormId, form: Form) -> Bool {
+  claim result == @has_lookalike(id, form.birth, form.serial)
+
   not forms.suspects(@forms, id, form, limit: 1).is_empty()
 }
 
 // Returns whether other forms have been given this one's number.
 fn State.has_duplicates(self, form: Form) -> Bool {
+  claim result == @is_merged_into(form)
+
   form.serial is some(serial) and @forms.count_by(it => it.original, serial) > 0
 }
 
