@@ -77,11 +77,19 @@ pub State is saved_state.Stored {
   }
 }
 
-// `owners` agrees with the forms, and a duplicate has the birth order of its number's owner.
+// `owners` agrees with the forms, and a duplicate has the birth order of its number's owner. The
+// next serial is free, and so is each form's next place in the history.
 spec fn State.is_valid(self) -> Bool {
   (every serial: Serial {
-    if @owners.row(serial) is some(owner) { @forms.row(owner.form)?.serial == serial }
+    if @owners.row(serial) is some(owner) {
+      @forms.row(owner.form)?.serial == serial and serial < @next_serial()
+    }
   })
+    and (every office: Code, form_number: FormNumber, revision: Revision {
+      if @history.row((office, form_number, revision)) is not none {
+        @forms.row((office, form_number)) is some(form) and revision < form.revision
+      }
+    })
     and every id: FormId {
       if @forms.row(id) is some(form) {
         (if form.serial is some(serial) { @owners.row(serial)?.form == id })
@@ -141,6 +149,17 @@ pub fn State.apply(edit self, change: Change, today: time.Date, quota: Int = off
     identical(self, old self) and succeeds == (was is not none)
   }
 
+  claim if not is_new and (old self).is_valid() { succeeds }
+
+  // Any other request is accepted unless there's a reason to refuse it, and then that's the one
+  // given.
+  claim if is_new and (old self).is_valid() {
+    match (old self).refusal(change, today, quota) {
+      some(reason) => fails reason
+      none => succeeds and result.revision == change.revision + 1
+    }
+  }
+
   // A refusal changes nothing, and no request changes a form other than its own.
   claim if fails { identical(self, old self) }
   claim @forms.differs_only_at(old @forms, change.id)
@@ -157,7 +176,7 @@ pub fn State.apply(edit self, change: Change, today: time.Date, quota: Int = off
     if (old self).has_lookalike(change.id, result.birth, none) {
       result.standing is :held and result.serial is none
     } else {
-      result.standing is :issued
+      result.standing is :issued and result.serial == (old self).next_serial()
     }
   }
 
@@ -173,6 +192,16 @@ pub fn State.apply(edit self, change: Change, today: time.Date, quota: Int = off
           } else {
             result.standing is :issued
           }
+  }
+
+  // A decision does what the registrar asked, and leaves the form's details alone.
+  claim if succeeds and is_new and change.action is :decide(_, decision) {
+    was?.birth == result.birth and match decision {
+      :new => result.standing is :issued
+        and result.number() == (was?.serial else (old self).next_serial())
+      :same(serial) => result.standing is :duplicate(_) and result.number() == serial
+      :reject => result.standing is :rejected and result.number() is none
+    }
   }
 
   // Whatever an office sends, it can't bring about two issued forms that may be one child's.
@@ -205,6 +234,9 @@ pub fn State.apply(edit self, change: Change, today: time.Date, quota: Int = off
   }
 
   form.revision = revision + 1
+
+  // So the insert can't panic, which would refuse the request without breaking a claim.
+  prove if (old self).is_valid() { @history.row(key) is none }
   @history.insert((id.0, id.1, revision), action)
   @forms.put(id, form)
   form
@@ -271,8 +303,15 @@ fn State.has_duplicates(self, form: Form) -> Bool {
 
 // Returns the form with a number of its own, which is the one that it had before, if any.
 fn State.issue(edit self, id: FormId, form: Form) -> Form fails Refusal {
+  claim if succeeds {
+    result.number() == (form.serial else (old self).next_serial())
+  }
+
   if form.serial is not none { return Form { ..form, standing: :issued } }
   serial = Serial.of(number.first_serial + @owners.size()) else fail :full
+
+  // The next serial is always free, so this insert can't panic either.
+  prove if @is_valid() { @owners.row(serial) is none }
   @owners.insert(serial, Owner { form: id })
   Form { ..form, standing: :issued, serial }
 }

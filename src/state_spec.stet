@@ -20,3 +20,51 @@ spec fn State.is_merged_into(self, form: Form) -> Bool {
     @forms.row(other) is some(row) and row.standing is :duplicate(given) and given == form.serial
   }
 }
+
+// Serials count up, and none is skipped.
+spec fn State.next_serial(self) -> Int { 1_000_000_001 + @owners.count_in(:all) }
+
+// Why a request that isn't a retransmission has to be refused, or none if it has to be accepted.
+spec fn State.refusal(self, change: Change, today: time.Date, quota: Int) -> Refusal? {
+  id = change.id
+  if change.action is :register(birth) | :correct(birth) {
+    if birth.date > today { return :future_date }
+    if @history.count_in(:under(id.0)) >= quota { return :full }
+  }
+
+  has_run_out = @next_serial() > 9_999_999_999
+  if change.action is :register(birth) {
+    if @forms.row(id) is not none { return :form_in_use }
+    return if has_run_out and not @has_lookalike(id, birth, none) { :full } else { none }
+  }
+
+  form = @forms.row(id) else return :no_such_form
+  if form.revision != change.revision { return :stale }
+  match change.action {
+    :register(_) => none
+    :correct(birth) => if @is_merged_into(form) and birth.order != form.birth.order {
+      :has_duplicates
+    } else {
+      none
+    }
+    :decide(_, :new) => if has_run_out and form.serial is none { :full } else { none }
+    :decide(_, :reject) => if @is_merged_into(form) { :has_duplicates } else { none }
+    :decide(_, :same(serial)) => {
+      if not any other: FormId { other != id and @is_issued(other, serial) } {
+        return :no_such_number
+      }
+
+      if any other: FormId {
+        @is_issued(other, serial) and @forms.row(other)?.birth.order != form.birth.order
+      } {
+        return :other_order
+      }
+
+      if @is_merged_into(form) { :has_duplicates } else { none }
+    }
+  }
+}
+
+spec fn State.is_issued(self, id: FormId, serial: Serial) -> Bool {
+  @forms.row(id) is some(form) and form.standing is :issued and form.serial == serial
+}
