@@ -34,17 +34,33 @@ fn check_digit(digits: [u8]) -> Digit {
   check
 }
 
+// Whether this is the serial's ten digits, and then their check digit.
+pub spec fn spells(text: [u8], serial: Serial) -> Bool {
+  text.size == 11
+    and text.all(c => c.is_digit())
+    and text[..10].parse_digits(10) == serial
+    and damm_of(text) == 0
+}
+
 pub fn format(serial: Serial) -> Text {
+  claim spells(result.bytes, serial)
+
   digits = "{serial}"
+  proof number_reads_back(serial, 0)
+  prove digits.size == 10
   "{digits}{check_digit(digits.bytes)}"
 }
 
 pub fn parse(text: [u8]) -> Serial? {
   claim if result is not none { text.all(c => c.is_digit()) and damm_of(text) == 0 }
+  claim every serial: Serial { (result == serial) == spells(text, serial) }
 
   if text.size != 11 or not text.all(c => c.is_digit()) or check_digit(text) != 0 { return none }
   Serial.of(try text[..10].parse_digits(10))
 }
+
+// A registrar can name any number that an office has been told.
+pub proof fn number_is_read_back(serial: Serial) { claim parse(format(serial).bytes) == serial }
 
 // ## What the check digit catches
 

@@ -1,4 +1,6 @@
 // Reads datagrams and words the replies. README.md describes the protocol.
+part protocol_spec
+
 import time
 import ./birth { Birth, BirthOrder, Code, Parent }
 import ./forms { Form, FormId, FormNumber, Revision }
@@ -41,6 +43,12 @@ pub type Malformed =
 // Returns none if the datagram isn't meant for this server. No reply has a second word as long as a
 // token, so two servers can't be made to answer each other for ever.
 pub fn open(datagram: [u8]) -> Envelope? {
+  claim (result is not none) == (datagram.utf8() is some(text) and has_envelope(text.word_list()))
+  claim if result is some(envelope) {
+    datagram.utf8() is some(text)
+      and text.word_list() == [envelope.tag, envelope.token] + envelope.words
+  }
+
   words = (try datagram.utf8()).words().list()
   [tag, token, ..] = words[..] else return none
   if not is_tag(tag) or token.size < min_token_size { return none }
@@ -50,6 +58,12 @@ pub fn open(datagram: [u8]) -> Envelope? {
 fn is_tag(word: Str) -> Bool { word.size <= 32 and word.bytes.all(c => c is '!'..='~') }
 
 pub fn parse(words: [Str]) -> Request fails Malformed {
+  // It gives the request that the words ask for, and fails only if they ask for none.
+  claim if succeeds { asks_for(words, result) }
+  claim every request: Request {
+    if asks_for(words, request) { succeeds and result == request }
+  }
+
   match words {
     ["REGISTER", office, form, ..] => :register(parse_id(office, form), parse_birth(words[3..]))
     ["CORRECT", office, form, revision, ..] =>
@@ -112,6 +126,15 @@ fn parse_parent(word: Str) -> Parent? fails Malformed {
 fn parse_order(word: Str) -> BirthOrder? { BirthOrder.of(try word.parse_digits(10)) }
 
 pub fn describe(id: FormId, form: Form) -> Text {
+  // It has the form's own number, or the one that it was merged into, and otherwise none.
+  claim match form.standing {
+    :issued => form.serial is some(own)
+      and result == "ISSUED {id.0} {id.1} {form.revision} {number.format(own)}"
+    :duplicate(given) => result == "DUPLICATE {id.0} {id.1} {form.revision} {number.format(given)}"
+    :held => result == "HELD {id.0} {id.1} {form.revision}"
+    :rejected => result == "REJECTED {id.0} {id.1} {form.revision}"
+  }
+
   word = match form.standing {
     :issued => "ISSUED"
     :held => "HELD"

@@ -1,0 +1,68 @@
+// What README.md says that datagrams mean, for the claims in protocol.stet and desk.stet. It calls
+// none of the code that reads or words them.
+part of protocol
+
+spec fn has_envelope(words: [List<u8>]) -> Bool {
+  words.size >= 2
+    and words[0].size <= 32
+    and words[0].all(c => 33 <= c <= 126)
+    and words[1].size >= 16
+}
+
+// Whether the words after a datagram's token are this request.
+pub spec fn asks_for(words: [Str], request: Request) -> Bool {
+  match request {
+    :register(id, birth) => words.size == 8
+      and words[0] == "REGISTER"
+      and names_form(words[1], words[2], id)
+      and gives_details(words[3..], birth)
+    :correct(id, revision, birth) => words.size == 9
+      and words[0] == "CORRECT"
+      and names_form(words[1], words[2], id)
+      and words[3].parse_digits(10) == revision
+      and gives_details(words[4..], birth)
+    :decide(id, revision, decision) => words.size >= 5
+      and words[0] == "DECIDE"
+      and names_form(words[1], words[2], id)
+      and words[3].parse_digits(10) == revision
+      and gives_decision(words[4..], decision)
+    :show(id) => words.size == 3 and words[0] == "SHOW" and names_form(words[1], words[2], id)
+    :queue(after) => words.size >= 1 and words[0] == "QUEUE" and gives_cursor(words[1..], after)
+    :matches(id, after) => words.size >= 3
+      and words[0] == "MATCHES"
+      and names_form(words[1], words[2], id)
+      and gives_cursor(words[3..], after)
+  }
+}
+
+spec fn names_form(office: Str, form: Str, id: FormId) -> Bool {
+  office.lower_ascii() == id.0 and form.parse_digits(10) == id.1
+}
+
+spec fn gives_details(words: [Str], birth: Birth) -> Bool {
+  words.size == 5
+    and time.parsed_date(words[0].bytes) == birth.date
+    and words[1].lower_ascii() == birth.place
+    and names_parent(words[2], birth.mother)
+    and names_parent(words[3], birth.father)
+    and words[4].parse_digits(10) == birth.order
+    and (birth.mother is none or birth.mother != birth.father)
+}
+
+spec fn names_parent(word: Str, parent: Parent?) -> Bool {
+  if parent is some(known) { word.lower_ascii() == known } else { word == "-" }
+}
+
+spec fn gives_decision(words: [Str], decision: Decision) -> Bool {
+  match decision {
+    :new => words.size == 1 and words[0] == "NEW"
+    :same(serial) =>
+      words.size == 2 and words[0] == "SAME" and number.spells(words[1].bytes, serial)
+    :reject => words.size == 1 and words[0] == "REJECT"
+  }
+}
+
+spec fn gives_cursor(words: [Str], after: FormId?) -> Bool {
+  id = after else return words.size == 0
+  words.size == 3 and words[0] == "AFTER" and names_form(words[1], words[2], id)
+}
