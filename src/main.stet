@@ -11,7 +11,16 @@ import server/saved_state
 import ./access { Staff }
 import ./desk
 import ./protocol
-import ./state { database }
+import ./state { State, database }
+
+// Every change to the register is one that the owner of its datagram's token may make.
+claim before State.apply(_, change) inside desk.respond {
+  any Staff.identify returned some(caller) { desk.may_make(caller, change) }
+}
+
+// Nothing else changes the register or reads it, so new code can't go round that check.
+claim never uses saved_state.Database.change except [desk.save]
+claim never uses saved_state.Database.state except [desk.run]
 
 // Beyond this, datagrams wait in the socket's buffer or are dropped, and offices send them again.
 const max_requests_at_once = 1024
