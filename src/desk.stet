@@ -4,7 +4,7 @@ import time
 import server/rules
 import server/saved_state { Database }
 import ./access { Caller, Staff }
-import ./forms { FormId }
+import ./forms { Form, FormId }
 import ./protocol { Malformed, Request }
 import ./state { Change, Refusal, State, database }
 
@@ -19,6 +19,25 @@ pub fn respond(staff: Staff, datagram: [u8]) -> Text? {
       and any Staff.identify(known, token) returned found {
         identical(known, staff) and token == envelope.token and found == caller
       }
+  }
+
+  // It's run once, unless the datagram, its token or its request isn't understood.
+  claim run.calls.size <= 1
+  claim (result is none) == (protocol.open(datagram) is none)
+  claim result is none or run called or Staff.identify returned none or protocol.parse failed _
+
+  // The reply is the tag and what `run` answered, or else just the name of what went wrong.
+  claim if protocol.open(datagram) is some(envelope) and result is some(reply) {
+    tag = envelope.tag
+    (every run returned answer { reply == "{tag} {answer}\n" })
+      and (every run failed failure {
+        match failure {
+          Refusal(reason) => reply == "{tag} ERR {reason.name}\n"
+          error.Error(_) => reply == "{tag} ERR try_again\n"
+        }
+      })
+      and (every protocol.parse failed part { reply == "{tag} ERR {part.name}\n" })
+      and if Staff.identify returned none { reply == "{tag} ERR denied\n" }
   }
 
   envelope = try protocol.open(datagram)
@@ -57,6 +76,20 @@ pub spec fn may_make(caller: Caller, change: Change) -> Bool {
   }
 }
 
+// The change that a request asks for, or none if it only reads.
+spec fn change_for(caller: Caller, request: Request) -> Change? {
+  match request {
+    :register(id, birth) => Change { id, revision: 0, action: :register(birth) }
+    :correct(id, revision, birth) => Change { id, revision, action: :correct(birth) }
+    :decide(id, revision, decision) => Change {
+      id,
+      revision,
+      action: :decide(caller.code(), decision),
+    }
+    :show(_) | :queue(_) | :matches(_, _) => none
+  }
+}
+
 fn is_allowed(caller: Caller, request: Request) -> Bool {
   claim result == may_send(caller, request)
 
@@ -73,6 +106,25 @@ fn run(caller: Caller, request: Request) -> Text {
     succeeds and result == "ERR denied" and save never called and Database.state never called
   }
 
+  // It saves just the change that was asked for, and answers with what `save` says of it.
+  claim before save(change) { change == change_for(caller, request) }
+  claim if may_send(caller, request) and change_for(caller, request) is not none {
+    save.calls.size == 1
+  }
+
+  claim every save returned answer { succeeds and result == answer }
+  claim every save failed failure { fails failure }
+
+  // SHOW is answered from the form that it names, and from nothing else.
+  claim if may_send(caller, request) and request is :show(id) {
+    any Database<State>.state returned saved {
+      match saved.forms.row(id) {
+        some(form) => succeeds and result == protocol.describe_in_full(id, form)
+        none => fails Refusal.no_such_form
+      }
+    }
+  }
+
   if not is_allowed(caller, request) { return "ERR denied" }
   match request {
     :register(id, birth) => save(Change { id, revision: 0, action: :register(birth) })
@@ -86,6 +138,15 @@ fn run(caller: Caller, request: Request) -> Text {
 }
 
 fn save(change: Change) -> Text {
+  claim before State.apply(_, applied, _, quota) { applied == change and quota == 200_000 }
+
+  // The answer describes the form as the change left it, and waits until the store has saved that.
+  claim if succeeds {
+    any Database<State>.change<Form> returned form {
+      result == protocol.describe(change.id, form) and State.apply returned form
+    }
+  }
+
   form = database.change(rules.no_caller(), (state, tx) => {
     state.apply(change, time.date(tx.now + bangladesh_utc_offset))
   })

@@ -18,9 +18,10 @@ claim before State.apply(_, change) inside desk.respond {
   any Staff.identify returned some(caller) { desk.may_make(caller, change) }
 }
 
-// Nothing else changes the register or reads it, so new code can't go round that check.
+// Nothing else changes the register, reads it or replies, so new code can't go round the checks.
 claim never uses saved_state.Database.change except [desk.save]
 claim never uses saved_state.Database.state except [desk.run]
+claim never uses Udp.reply except [answer]
 
 // Beyond this, datagrams wait in the socket's buffer or are dropped, and offices send them again.
 const max_requests_at_once = 1024
@@ -43,6 +44,13 @@ fn next_datagram(socket: net.Socket) -> tasks.Next<Datagram> {
 }
 
 fn answer(socket: net.Socket, staff: Staff, datagram: Datagram) {
+  // A reply goes only to whoever sent its request, as the desk worded it.
+  claim before Udp.reply(_, to, bytes) {
+    to == datagram.sender and any desk.respond(_, request) returned some(text) {
+      request == datagram.bytes and bytes == text.bytes
+    }
+  }
+
   reply = desk.respond(staff, datagram.bytes) else return
 
   // A reply that can't be sent is like one that's lost on the way.
