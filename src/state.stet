@@ -1,5 +1,5 @@
 // The register, which is all that the desk saves, and the one way to change it.
-part state_spec
+part privacy, state_spec
 
 import system
 import time
