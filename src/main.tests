@@ -4,6 +4,7 @@ import server/scenarios {
   checkpoint, kill, move_clock, power_loss, send_sigterm, set_disk_fault, start, udp_connect_to,
   wait, write_bytes,
 }
+import ./model { DeskStep }
 
 with scenarios
 
@@ -359,6 +360,26 @@ test "a long list comes in pages" {
     expect send("nasrin", list) == "LIST 5 MORE\n{lines[..5].join("\n")}"
     expect send("nasrin", "{list} AFTER teknaf 11") == "LIST 1 END\n{lines[5]}"
     expect send("nasrin", "{list} AFTER teknaf 7") == "LIST 5 END\n{lines[1..].join("\n")}"
+  })
+}
+
+// ## Any requests, from anyone
+
+test "every reply is the one that the model gives, across a restart" (
+  steps: [DeskStep; 60],
+  restart_at: u8,
+) {
+  exchanges = model.exchanges(steps)
+  with_server(() => {
+    for at, expected in exchanges {
+      if at == Int(restart_at) % exchanges.size {
+        power_loss()
+        start([])
+      }
+
+      expect (expected.request, send(expected.sender.name, expected.request))
+        == (expected.request, expected.reply)
+    }
   })
 }
 

@@ -1,17 +1,17 @@
-// Compares the register with a slow model that's written from README.md. The model has no indexes,
-// and calls none of the register's code.
+// Compares the register, and the whole desk, with a slow model that's written from README.md. The
+// model has no indexes, and calls none of the desk's code but `number.format`.
 import time
 import ./birth { Birth, BirthOrder, Code, Parent }
 import ./forms { FormId, Revision, Standing }
 import ./number { Serial }
-import ./state { Action, Change, State }
+import ./state { Action, Change, Refusal, State }
 
 // There are few of each thing, so that random steps often meet.
-type Two = Int where 0 <= it < 2
-type Four = Int where 0 <= it < 4
-type Details { day: Four, place: Two, mother: Four, father: Four, is_second: Bool }
+pub type Two = Int where 0 <= it < 2
+pub type Four = Int where 0 <= it < 4
+pub type Details { day: Four, place: Two, mother: Four, father: Four, is_second: Bool }
 
-type Step =
+pub type Step =
   | register(Two, Four, Details)
   | correct(Four, Details, is_stale: Bool)
   | new(Four)
@@ -56,21 +56,34 @@ fn Model.matches(self, row: Row) -> List<FormId> {
   others.filter(other => may_be_one_birth(row.birth, other.birth)).map(other => other.id).sorted()
 }
 
+fn Model.held(self) -> List<FormId> {
+  @rows.filter(row => row.standing == :held).map(row => row.id).sorted()
+}
+
 fn Model.revision(self, id: FormId) -> Revision { @accepted.count(change => change.id == id) }
 
-// Returns the form as the change leaves it, or none if it's refused.
-fn Model.outcome(self, change: Change) -> Row? {
-  if change.revision != @revision(change.id) { return none }
-  var row = match change.action {
-    :register(birth) => Row { id: change.id, birth }
-    else => copy try @rows.first_where(row => row.id == change.id)
+fn Model.row(self, id: FormId) -> Row fails Refusal {
+  copy @rows.first_where(row => row.id == id) else fail :no_such_form
+}
+
+// Returns the form as the change leaves it.
+fn Model.outcome(self, change: Change) -> Row fails Refusal {
+  is_filing = change.action is :register(_)
+  var row = if change.action is :register(birth) {
+    Row { id: change.id, birth }
+  } else {
+    @row(change.id)
+  }
+
+  if change.revision != @revision(change.id) {
+    fail if is_filing { :form_in_use } else { :stale }
   }
 
   has_duplicates = @rows.any(other => other.is_duplicate_of(row))
   row.standing = match change.action {
     :register(_) => if @matches(row).is_empty() { :issued } else { :held }
     :correct(birth) => {
-      if has_duplicates and birth.order != row.birth.order { return none }
+      if has_duplicates and birth.order != row.birth.order { fail :has_duplicates }
       merges_stand = not has_duplicates or may_be_one_birth(row.birth, birth)
       row.birth = birth
       if row.standing == :issued and merges_stand and @matches(row).is_empty() {
@@ -80,13 +93,13 @@ fn Model.outcome(self, change: Change) -> Row? {
       }
     }
     :decide(_, :new) => :issued
-    :decide(_, :reject) => if has_duplicates { return none } else { :rejected }
+    :decide(_, :reject) => if has_duplicates { fail :has_duplicates } else { :rejected }
     :decide(_, :same(serial)) => {
-      original = try @rows.first_where(other => other.serial == serial and other.id != row.id)
-      if has_duplicates or original.standing != :issued or original.birth.order != row.birth.order {
-        return none
-      }
-
+      original = @rows.first_where(
+        other => other.serial == serial and other.id != row.id and other.standing == :issued
+      ) else fail :no_such_number
+      if original.birth.order != row.birth.order { fail :other_order }
+      if has_duplicates { fail :has_duplicates }
       :duplicate(serial)
     }
   }
@@ -98,14 +111,14 @@ fn Model.outcome(self, change: Change) -> Row? {
   row
 }
 
-// Returns false if the change is refused.
-fn Model.apply(edit self, change: Change) -> Bool {
-  if @accepted.has(change) { return true }
-  row = @outcome(change) else return false
+// Returns why the change is refused, or none if it's accepted.
+fn Model.apply(edit self, change: Change) -> Refusal? {
+  if @accepted.has(change) { return none }
+  row = @outcome(change) catch reason { return reason }
   @rows.retain(other => other.id != row.id)
   @rows.push(row)
   @accepted.push(change)
-  true
+  none
 }
 
 // Aims a step at a form or a request that exists, if there's one.
@@ -137,10 +150,10 @@ test "the register agrees with the model" (steps: [Step; 40]) {
   var register = State.new(), model = Model {}
   for step in steps {
     change = model.change_for(step) else continue
-    if model.apply(change) {
-      expect register.apply(change, today) == register.form(change.id)
+    if model.apply(change) is some(reason) {
+      expect register.apply(change, today) fails reason
     } else {
-      expect register.apply(change, today) fails _
+      expect register.apply(change, today) == register.form(change.id)
     }
 
     expect register.forms.size() == model.rows.size
@@ -151,7 +164,134 @@ test "the register agrees with the model" (steps: [Step; 40]) {
       expect register.matches(row.id, none, 99) == model.matches(row)
     }
 
-    held = model.rows.filter(row => row.standing == :held).map(row => row.id)
-    expect register.held(none, 99) == held.sorted()
+    expect register.held(none, 99) == model.held()
   }
+}
+
+// ## The whole desk
+// main.tests sends these steps to the server as datagrams, and compares every reply.
+
+// Who sends a request. Savar and Teknaf are offices, and Nasrin and Habib are registrars.
+pub type Sender = savar | teknaf | nasrin | habib | stranger
+
+pub type DeskStep =
+  | change(Step)  // from the one who may send it
+  | change_as_anyone(Step, Sender)
+  | show(Two, Four, Sender)
+  | matches(Two, Four, Sender)
+  | queue(Sender)
+
+pub data Exchange { sender: Sender, request: Text, reply: Text }
+
+// Returns the request for each step, with the reply that it has to get. It ends by reading every
+// form, so that a request which was denied but saved is noticed.
+pub fn exchanges(steps: [DeskStep]) -> List<Exchange> {
+  var model = Model {}, all = List<Exchange>()
+  for step in steps {
+    all.push(match step {
+      :change(inner) => {
+        change = model.change_for(inner) else continue
+        model.send(change, rightful_sender(change))
+      }
+      :change_as_anyone(inner, sender) => model.send(model.change_for(inner) else continue, sender)
+      :show(office, form, sender) => model.show((offices[office], form), sender)
+      :matches(office, form, sender) => model.list_matches((offices[office], form), sender)
+      :queue(sender) => model.queue(sender)
+    })
+  }
+
+  for office in offices {
+    for form in 0..4 { all.push(model.show((office, form), :habib)) }
+  }
+
+  all
+}
+
+fn Sender.is_registrar(self) -> Bool { self is :nasrin | :habib }
+
+fn rightful_sender(change: Change) -> Sender {
+  name = if change.action is :decide(registrar, _) { registrar } else { change.id.0 }
+  Sender.from_name(name) else panic("the model uses only these names")
+}
+
+fn Model.send(edit self, take change: Change, sender: Sender) -> Exchange {
+  form = "{change.id.0} {change.id.1}"
+  request = match change.action {
+    :register(birth) => "REGISTER {form} {details_text(birth)}"
+    :correct(birth) => "CORRECT {form} {change.revision} {details_text(birth)}"
+    :decide(_, :new) => "DECIDE {form} {change.revision} NEW"
+    :decide(_, :same(serial)) => "DECIDE {form} {change.revision} SAME {number.format(serial)}"
+    :decide(_, :reject) => "DECIDE {form} {change.revision} REJECT"
+  }
+
+  // A stranger's request isn't even read.
+  if sender != :stranger and change.action is :register(birth) | :correct(birth) {
+    if birth.mother is not none and birth.mother == birth.father {
+      return Exchange { sender, request, reply: "ERR bad_parent" }
+    }
+  }
+
+  if change.action is :decide(_, decision) and sender.is_registrar() {
+    change = Change { ..change, action: :decide(Code(sender.name), decision) }
+  }
+
+  if sender != rightful_sender(change) { return Exchange { sender, request, reply: "ERR denied" } }
+  if @apply(change) is some(reason) {
+    return Exchange { sender, request, reply: "ERR {reason.name}" }
+  }
+
+  Exchange { sender, request, reply: @standing_text(change.id) }
+}
+
+fn Model.show(self, id: FormId, sender: Sender) -> Exchange {
+  reply = if not sender.is_registrar() and sender.name != id.0 {
+    "ERR denied"
+  } else {
+    @full_text(id) catch reason { "ERR {reason.name}" }
+  }
+
+  Exchange { sender, request: "SHOW {id.0} {id.1}", reply }
+}
+
+fn Model.list_matches(self, id: FormId, sender: Sender) -> Exchange {
+  reply = if sender.is_registrar() {
+    @list_text(@matches(@row(id))) catch reason { "ERR {reason.name}" }
+  } else {
+    "ERR denied"
+  }
+
+  Exchange { sender, request: "MATCHES {id.0} {id.1}", reply }
+}
+
+fn Model.queue(self, sender: Sender) -> Exchange {
+  Exchange {
+    sender,
+    request: "QUEUE",
+    reply: if sender.is_registrar() { @list_text(@held()) } else { "ERR denied" },
+  }
+}
+
+fn details_text(birth: Birth) -> Text {
+  "{birth.date} {birth.place} {birth.mother else "-"} {birth.father else "-"} {birth.order}"
+}
+
+fn Model.standing_text(self, id: FormId) -> Text {
+  row = @row(id)
+  form = "{id.0} {id.1} {@revision(id)}"
+  match row.standing {
+    :issued => "ISSUED {form} {number.format(row.serial else panic("it's issued"))}"
+    :held => "HELD {form}"
+    :duplicate(serial) => "DUPLICATE {form} {number.format(serial)}"
+    :rejected => "REJECTED {form}"
+  }
+}
+
+fn Model.full_text(self, id: FormId) -> Text {
+  "{@standing_text(id)} {details_text(@row(id).birth)}"
+}
+
+fn Model.list_text(self, ids: [FormId]) -> Text {
+  var text = if ids.size > 5 { "LIST 5 MORE" } else { "LIST {ids.size} END" }
+  for id in ids.first_items(5) { text.add("\n{@full_text(id)}") }
+  text
 }
