@@ -61,6 +61,25 @@ test "a retransmission gets the same number, even after a restart" {
   })
 }
 
+test "with DATA_THERE, a desk that can't find its data won't start again from the first number" {
+  with_server(() => {
+    expect send("savar", "REGISTER savar 17 {rina}") == "ISSUED savar 17 1 {first}"
+    send_sigterm()
+
+    // The first try mustn't leave an empty store for the second to find.
+    for link in 1..=2 {
+      since = checkpoint()
+      start(["DATA_THERE=1", "--listen", "127.0.0.1:8090", "--data", "unmounted"])
+      expect since.exit_codes() == [2] and since.was_logged("error: DATA_THERE")
+      expect send("savar", "REGISTER savar 18 {karim}", link) == ""
+    }
+
+    start(["DATA_THERE=1", "--listen", "127.0.0.1:8090", "--data", "data"])
+    expect send("savar", "REGISTER savar 18 {karim}") == "ISSUED savar 18 1 {second}"
+    expect send("savar", "REGISTER savar 17 {rina}") == "ISSUED savar 17 1 {first}"
+  })
+}
+
 test "copies of a form that arrive together get one number" {
   with_server(() => {
     replies = simulate(only: [], () => {
