@@ -158,8 +158,38 @@ test "the server won't start with a shared token, or a name that isn't a code" {
   with_server(() => {
     send_sigterm()
     since = checkpoint()
-    start([each("REGISTRARS=nasrin:{token("savar")}", "OFFICES=Savar:{token("savar")}")])
-    expect since.exit_codes() == [2]
+    (variable, value) = each(
+      ("REGISTRARS", "nasrin:{token("savar")}"),
+      ("REGISTRARS", "nasrin:{token("nasrin")},habib:{token("nasrin")}"),
+      ("REGISTRARS", "Nasrin:{token("nasrin")}"),
+      ("OFFICES", "savar:{token("savar")},teknaf:{token("savar")}"),
+      ("OFFICES", "Savar:{token("savar")}"),
+    )
+    start(["{variable}={value}"])
+    expect since.exit_codes() == [2] and since.was_logged("error: {variable}")
+  })
+}
+
+test "a token has to be exact, and stops working once it's replaced" {
+  with_server(() => {
+    right = token("savar")
+    for wrong in [right.upper_ascii(), "{right}0", Text(right.first_bytes(right.size - 1))] {
+      expect exchange("savar", "t {wrong} SHOW savar 17") == "t ERR denied\n"
+    }
+
+    start(["OFFICES=savar:{token("new")},teknaf:short-token"])
+    expect send("savar", "SHOW savar 17") == "ERR denied"
+    expect send("new", "SHOW savar 17") == "ERR no_such_form"
+    expect exchange("teknaf", "t short-token SHOW teknaf 5") == ""
+  })
+}
+
+test "an office and a registrar who share a name don't share their rights" {
+  with_held_form(() => {
+    start(["REGISTRARS=teknaf:{token("nasrin")}"])
+    expect send("teknaf", "DECIDE teknaf 5 1 NEW") == "ERR denied"
+    expect send("nasrin", "CORRECT teknaf 5 1 {karim}") == "ERR denied"
+    expect send("nasrin", "DECIDE teknaf 5 1 NEW") == "ISSUED teknaf 5 2 {second}"
   })
 }
 
