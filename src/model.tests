@@ -166,6 +166,15 @@ test "the register agrees with the model" (steps: [Step; 40]) {
 
     expect register.held(none, 99) == model.held()
   }
+
+  // A page can start after any form, even one that isn't in its list.
+  for last in model.rows {
+    expect register.held(last.id, 2) == model.held().filter(id => id > last.id).first_items(2)
+    for row in model.rows {
+      later = model.matches(row).filter(id => id > last.id)
+      expect register.matches(row.id, last.id, 2) == later.first_items(2)
+    }
+  }
 }
 
 // ## The whole desk
