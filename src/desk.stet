@@ -147,6 +147,9 @@ fn save(change: Change) -> Text {
     }
   }
 
+  // A refusal is the register's own. The store claims nothing of failures, so this is only tested.
+  tested claim if fails Refusal(reason) { State.apply failed reason }
+
   form = database.change(rules.no_caller(), (state, tx) => {
     state.apply(change, time.date(tx.now + bangladesh_utc_offset))
   })

@@ -1,6 +1,6 @@
 // Proves how little an office's request can find out about other forms. Nothing calls this code.
-// desk.stet proves the rest: that the reply is worded from this outcome alone, that SHOW reads just
-// the office's own form, and that any other request is denied without a look at the register.
+// The claims in desk.stet say that the reply is worded from this outcome alone, that SHOW reads
+// just the office's own form, and that any other request is denied without a look at the register.
 part of state
 
 type Outcome = accepted(Form) | refused(Refusal)
