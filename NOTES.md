@@ -7,6 +7,7 @@ SPEC.md is a brief, so these were decided here. The owner may want them otherwis
 - **What makes a suspected duplicate?** The same birth order, and either a parent in common with dates at most 180 days apart, or the same date and place with no parent to tell the two apart. A second report whose year is wrong looks like a sibling, and gets a number.
 - **What about a second report from the same office?** It's held too, since it may be a twin whose order was mistyped.
 - **Who may send what?** Each office and each registrar has a token. Datagrams aren't encrypted, so real records would need a private network.
+- **How much may an office learn of other forms?** HELD tells it that some form resembles its own, so by filing a made-up form it can find out whether a parent has a child on record near a date. That form stays on file, for a registrar to find. Serials count up, so a new number also tells it how many have been issued.
 - **What does a number look like?** A ten-digit serial and a check digit. It holds no date or place, since those can be corrected. Serials count up, so a desk that's restored from an old copy of its data would issue some of them again.
 
 ## Rules that must always hold
@@ -16,7 +17,9 @@ SPEC.md is a brief, so these were decided here. The owner may want them otherwis
 4. A suspected duplicate gets no number until a registrar decides, and only a registrar can merge it.
 5. A number belongs to one form for ever, and a form never gets a second number of its own.
 6. A number with one wrong digit, or two neighboring digits swapped, is never taken for another.
-7. An office can read and change only its own forms, and can't decide a review.
+7. An office can read and change only its own forms, and can't decide a review. Of other forms it learns only whether any resembles one of its own or is merged with it, the number that a registrar merges its form into, and how many numbers have been issued.
+8. A good request is accepted, a decision does what the registrar asked, and the number in a reply is the one that was saved.
+9. With `DATA_THERE=1`, a desk whose data is missing doesn't start.
 
 ## Other rules
 - Requests are the same if they mean the same. The tag, the sender's address, spacing, the case of a code and leading zeros don't count. The same decision from another registrar is `stale`.

@@ -82,15 +82,33 @@ A form is held if it has the birth order of another that wasn't rejected, and ei
 - they have the same date and place, and there's no mother or father on both to tell them apart.
 
 ## What's proved, and what's only tested
-These are proved, taking the store's word for how its tables behave:
-- An accepted request is never forgotten, and applying it again changes nothing. A refused one changes nothing either.
-- Forms with different birth orders never share a number, and two forms share one only if one of them was merged.
-- Only a DECIDE merges a form or takes it out of review, and no request changes a form other than the one that it names.
-- A number never moves to another form, and a form never gets a second number of its own. The store also checks this on every change.
-- A new form is held only if it resembles an earlier one, and twins never resemble each other.
-- If one digit of a valid number is changed, or two different neighbors are swapped, it's no longer valid.
+The proofs take the store's word for how its tables behave and for what it has saved. They're about a register that began empty and that only this program has changed. They say nothing of a request that panics or runs out of time or memory.
 
-These are only tested:
-- That a form or a correction which resembles another is always held, and that good requests are accepted. Random runs compare the register with a slow model.
+**The register** (src/state.stet) is proved to keep these rules:
+- An accepted request is never forgotten, and applying it again succeeds and changes nothing. A refused one changes nothing either.
+- A request is accepted unless the table of errors gives a reason to refuse it, and then it's refused for that reason.
+- A new form or a correction is saved as it was sent. It's held if it resembles another form by the rule above, leaving out those that are merged with it. The search for such forms misses none.
+- Otherwise a new form is issued the next number. A corrected form keeps its number and stays issued, unless it wasn't issued, or others are merged with it and its new details don't resemble its old ones. Then it's held.
+- A decision gives the form the standing and the number that the registrar asked for, and leaves its details alone.
+- Only a DECIDE merges a form or takes it out of review, and no request changes a form other than the one that it names.
+- Twins never resemble each other. Forms with different birth orders never share a number, and two forms share one only if one of them was merged.
+- A number never moves to another form, and a form never gets a second number of its own. The store also checks this at run time, on every change, and that no request is forgotten.
+
+**From a datagram to its reply** (src/protocol.stet, src/desk.stet and src/main.stet), these are proved:
+- A request is read as it's written, and one that's well formed is never taken for malformed.
+- A REGISTER, CORRECT or DECIDE passes just that change to the register. If it's accepted, the reply has the standing, revision and number of the form that the store saved. A HELD or REJECTED reply has no number.
+- A reply has its request's tag, and is sent only to that request's sender.
+- Each number that's written is valid, and reads back as the same number. If one digit of a valid number is changed, or two different neighbors are swapped, it's no longer valid.
+
+**Who may do what** is proved too, once the token's owner has been found:
+- A well-formed request that its sender may not make gets `ERR denied`, without a look at the register. No other is denied. An office changes only its own forms, and a decision is saved in the name of the registrar who sent it.
+- An office's SHOW is answered from its own form alone.
+- Filing or correcting a form tells an office at most three things about other forms (src/privacy.stet): whether any resembles this one, whether any is merged with it, and, if it's issued a new number, how many were issued before. It isn't told which forms, whose they are or how many. This leaves out how long a reply takes, and `ERR try_again`.
+
+**These are only tested:**
+- Finding a token's owner, and refusing to start with bad tokens.
+- What QUEUE and MATCHES list and how they're paged, the wording of a form's details, and which part a `bad_` error names.
+- That a refusal gets from the register to its reply unchanged, that a reply is sent at all, and which day it is in Bangladesh.
+- The whole server against a slow model. Random requests from offices, registrars and a stranger are sent as datagrams, across a power cut, and every reply has to be the model's. Another test has an office pry at registers that differ only in what it may not learn.
 - That replies stay true through crashes, power cuts, a bad disk and requests that arrive together. These are simulated, and test/run.py kills the built server amid lost and repeated datagrams.
-- Reading datagrams, wording replies and numbers, and who may send which request.
+- That `DATA_THERE=1` stops a desk whose data is missing. test/lost_data.py also removes or empties each of its files in turn. Nothing notices an old copy of the data that's put in its place.
