@@ -86,7 +86,7 @@ The proofs take the store's word for how its tables behave and for what it has s
 
 **The register** (src/state.stet) is proved to keep these rules:
 - An accepted request is never forgotten, and applying it again succeeds and changes nothing. A refused one changes nothing either.
-- A request is accepted unless the table of errors gives a reason to refuse it, and then it's refused for that reason.
+- A request is accepted unless one of the errors from `future_date` to `full` applies, and then it's refused for that reason.
 - A new form or a correction is saved as it was sent. It's held if it resembles another form by the rule above, leaving out those that are merged with it. The search for such forms misses none.
 - Otherwise a new form is issued the next number. A corrected form keeps its number and stays issued, unless it wasn't issued, or others are merged with it and its new details don't resemble its old ones. Then it's held.
 - A decision gives the form the standing and the number that the registrar asked for, and leaves its details alone.
@@ -101,13 +101,13 @@ The proofs take the store's word for how its tables behave and for what it has s
 - Each number that's written is valid, and reads back as the same number. If one digit of a valid number is changed, or two different neighbors are swapped, it's no longer valid.
 
 **Who may do what** is proved too, once the token's owner has been found:
-- A well-formed request that its sender may not make gets `ERR denied`, without a look at the register. No other is denied. An office changes only its own forms, and a decision is saved in the name of the registrar who sent it.
+- A well-formed request that its sender may not make gets `ERR denied`, without a look at the register. An office changes only its own forms, and a decision is saved in the name of the registrar who sent it.
 - An office's SHOW is answered from its own form alone.
-- Filing or correcting a form tells an office at most three things about other forms (src/privacy.stet): whether any resembles this one, whether any is merged with it, and, if it's issued a new number, how many were issued before. It isn't told which forms, whose they are or how many. This leaves out how long a reply takes, and `ERR try_again`.
+- Filing or correcting a form tells an office at most three things about other forms (src/privacy.stet): whether any resembles this one, whether any is merged with it, and, if it's issued a new number, how many were issued before. It isn't told which forms, whose they are or how many, though a form that a registrar has merged shows the number that it was given. This leaves out how long a reply takes, and `ERR try_again`.
 
 **These are only tested:**
 - Finding a token's owner, and refusing to start with bad tokens.
-- What QUEUE and MATCHES list and how they're paged, the wording of a form's details, and which part a `bad_` error names.
+- What QUEUE and MATCHES list and how they're paged, that a registrar may ask for them, the wording of a form's details, and which part a `bad_` error names.
 - That a refusal gets from the register to its reply unchanged, that a reply is sent at all, and which day it is in Bangladesh.
 - The whole server against a slow model. Random requests from offices, registrars and a stranger are sent as datagrams, across a power cut, and every reply has to be the model's. Another test has an office pry at registers that differ only in what it may not learn.
 - That replies stay true through crashes, power cuts, a bad disk and requests that arrive together. These are simulated, and test/run.py kills the built server amid lost and repeated datagrams.
