@@ -376,6 +376,16 @@ test "a correction can't quietly turn a merged form into another child's" {
   })
 }
 
+test "nor can two corrections, each of which resembles the details before it" {
+  with_held_form(() => {
+    expect send("nasrin", "DECIDE teknaf 5 1 SAME {first}") == "DUPLICATE teknaf 5 2 {first}"
+    halfway =
+      each("2026-11-20 teknaf m1 f2 1", "2027-01-03 savar - - 1", "2026-08-01 savar m1 f1 1")
+    expect send("savar", "CORRECT savar 17 1 {halfway}") == "HELD savar 17 2"
+    expect send("savar", "CORRECT savar 17 2 {karim}") == "HELD savar 17 3"
+  })
+}
+
 // ## Reading
 
 test "an office reads only its own forms, and a registrar reads any" {
