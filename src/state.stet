@@ -216,6 +216,21 @@ pub fn State.apply(edit self, change: Change, today: time.Date, quota: Int = off
     }
   }
 
+  // Nor can it put another child under a number that forms share, in however many steps.
+  claim if succeeds and (old self).is_valid() and change.action is not :decide(_, _) {
+    every other: FormId {
+      if other != change.id
+          and result.number() is not none
+          and @forms.row(other)?.number() == result.number() {
+        was is some(form)
+          and form.number() == result.number()
+          and form.birth.date == result.birth.date
+          and form.birth.mother == result.birth.mother
+          and form.birth.father == result.birth.father
+      }
+    }
+  }
+
   claim if (old self).is_valid() { @is_valid() }
 
   Change { id, revision, action } = change
