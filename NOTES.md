@@ -14,7 +14,7 @@ SPEC.md is a brief, so these were decided here. The owner may want them otherwis
 1. Sending an accepted request again never creates another number or changes anything, however late it arrives, and even after a restart.
 2. What the desk has told an office is never lost in a crash.
 3. Twins with different birth orders never share a number.
-4. A suspected duplicate gets no number until a registrar decides, and only a registrar can merge it.
+4. A suspected duplicate gets no number until a registrar decides, and only a registrar can merge it. No office can make a shared number another child's.
 5. A number belongs to one form for ever, and a form never gets a second number of its own.
 6. A number with one wrong digit, or two neighboring digits swapped, is never taken for another.
 7. An office can read and change only its own forms, and can't decide a review. Of other forms it learns only whether any resembles one of its own or is merged with it, the number that a registrar merges its form into, and how many numbers have been issued.
@@ -26,7 +26,7 @@ SPEC.md is a brief, so these were decided here. The owner may want them otherwis
 - A refused request isn't remembered, so a later copy of it may be accepted.
 - A registrar can decide any form, and not only a held one, so a mistake can be reversed. A form that's made NEW again gets its old number back.
 - An issued form stays issued after a correction, unless it then resembles a form that isn't merged with it. That's so even if a registrar has told the two apart before.
-- An issued form is also held if others are merged with it and its corrected details don't resemble its old ones. Those others keep its number meanwhile.
+- While a corrected form is held, those that are merged with it keep its number.
 - Correcting a held, merged or rejected form leaves it held. A HELD reply never has a number.
 - Later forms are compared with a form's latest details, whether it's issued, held or merged.
 - A form can't give one reference for both parents.

@@ -88,10 +88,11 @@ The proofs take the store's word for how its tables behave and for what it has s
 - An accepted request is never forgotten, and applying it again succeeds and changes nothing. A refused one changes nothing either.
 - A request is accepted unless one of the errors from `future_date` to `full` applies, and then it's refused for that reason.
 - A new form or a correction is saved as it was sent. It's held if it resembles another form by the rule above, leaving out those that are merged with it. The search for such forms misses none.
-- Otherwise a new form is issued the next number. A corrected form keeps its number and stays issued, unless it wasn't issued, or others are merged with it and its new details don't resemble its old ones. Then it's held.
+- Otherwise a new form is issued the next number. A corrected form keeps its number and stays issued, unless it wasn't issued, or others are merged with it and the correction changes its date or a parent, or its place if it names no parent. Then it's held.
 - A decision gives the form the standing and the number that the registrar asked for, and leaves its details alone.
 - Only a DECIDE merges a form or takes it out of review, and no request changes a form other than the one that it names.
 - Twins never resemble each other. Forms with different birth orders never share a number, and two forms share one only if one of them was merged.
+- While a form shares its number with another, no request from an office changes its date, parents or birth order and leaves it with that number.
 - A number never moves to another form, and a form never gets a second number of its own. The store also checks this at run time, on every change, and that no request is forgotten.
 
 **From a datagram to its reply** (src/protocol.stet, src/desk.stet and src/main.stet), these are proved:

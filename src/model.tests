@@ -45,6 +45,12 @@ fn may_be_one_birth(a: Birth, b: Birth) -> Bool {
     and ((in_common and days <= 180) or (not comparable and days == 0 and a.place == b.place))
 }
 
+// What a registrar's merge rests on. The place counts only if no parent is known.
+fn identity(birth: Birth) -> (time.Date, Parent?, Parent?, Code?) {
+  is_foundling = birth.mother is none and birth.father is none
+  (birth.date, birth.mother, birth.father, if is_foundling { birth.place } else { none })
+}
+
 fn Row.is_duplicate_of(self, other: Row) -> Bool {
   other.serial is some(serial) and @standing == :duplicate(serial)
 }
@@ -84,7 +90,7 @@ fn Model.outcome(self, change: Change) -> Row fails Refusal {
     :register(_) => if @matches(row).is_empty() { :issued } else { :held }
     :correct(birth) => {
       if has_duplicates and birth.order != row.birth.order { fail :has_duplicates }
-      merges_stand = not has_duplicates or may_be_one_birth(row.birth, birth)
+      merges_stand = not has_duplicates or identity(row.birth) == identity(birth)
       row.birth = birth
       if row.standing == :issued and merges_stand and @matches(row).is_empty() {
         :issued

@@ -5,7 +5,7 @@ import system
 import time
 import server/saved_state
 import server/store
-import ./birth { Birth, Code, resembles }
+import ./birth { Birth, Code, is_same_child, resembles }
 import ./forms { Form, FormId, FormNumber, Forms, Revision }
 import ./number { Serial }
 
@@ -187,7 +187,7 @@ pub fn State.apply(edit self, change: Change, today: time.Date, quota: Int = off
       and result.serial == form.serial
       and if form.standing is not :issued
           or (old self).has_lookalike(change.id, birth, form.serial)
-          or ((old self).is_merged_into(form) and not resembles(form.birth, birth)) {
+          or ((old self).is_merged_into(form) and casts_doubt_on_merges(form.birth, birth)) {
             result.standing is :held
           } else {
             result.standing is :issued
@@ -277,7 +277,7 @@ fn State.correct(self, id: FormId, form: Form, birth: Birth) -> Form fails Refus
   corrected = Form { ..form, birth }
 
   // If it may now describe another child, its duplicates have been merged with that child.
-  doubts_merge = has_duplicates and not resembles(form.birth, birth)
+  doubts_merge = has_duplicates and not is_same_child(form.birth, birth)
   if doubts_merge or form.standing is not :issued or @is_suspected(id, corrected) {
     return Form { ..corrected, standing: :held }
   }

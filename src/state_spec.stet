@@ -21,6 +21,14 @@ spec fn State.is_merged_into(self, form: Form) -> Bool {
   }
 }
 
+// Whether a correction changes the date or a parent, or the place of a form that names no parent.
+spec fn casts_doubt_on_merges(was: Birth, now: Birth) -> Bool {
+  was.date != now.date
+    or was.mother != now.mother
+    or was.father != now.father
+    or (was.place != now.place and was.mother is none and was.father is none)
+}
+
 // Serials count up, and none is skipped.
 spec fn State.next_serial(self) -> Int { 1_000_000_001 + @owners.count_in(:all) }
 
