@@ -359,6 +359,14 @@ test "an office can't correct its way past a review, or change a form under a re
   })
 }
 
+test "a merge that's delayed doesn't join a form to details that the registrar never saw" {
+  with_held_form(() => {
+    expect send("nasrin", "MATCHES teknaf 5") == "LIST 1 END\nISSUED savar 17 1 {first} {rina}"
+    expect send("savar", "CORRECT savar 17 1 {karim}") == "ISSUED savar 17 2 {first}"
+    expect send("nasrin", "DECIDE teknaf 5 1 SAME {first}") == "ERR stale"
+  })
+}
+
 test "a correction never leaves twins with one number" {
   with_held_form(() => {
     expect send("nasrin", "DECIDE teknaf 5 1 SAME {first}") == "DUPLICATE teknaf 5 2 {first}"
