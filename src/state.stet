@@ -21,7 +21,12 @@ pub type Decision =
 pub type Action = register(Birth) | correct(Birth) | decide(registrar: Code, decision: Decision)
 
 // A request to take a form from `revision` to the next one. A new form starts from 0.
-pub data Change { id: FormId, revision: Revision, action: Action }
+pub data Change {
+  id: FormId,
+  revision: Revision,
+  action: Action,
+  original_revision: Revision = 1,  // for a merge, what the registrar saw of the number's form
+}
 
 // The form that a serial was issued to.
 data Owner { form: FormId }
@@ -204,6 +209,15 @@ pub fn State.apply(edit self, change: Change, today: time.Date, quota: Int = off
     }
   }
 
+  // A form is never given the number of another that has changed since the registrar saw it.
+  claim if succeeds and is_new and (old self).is_valid() and result.standing is :duplicate(given) {
+    every other: FormId {
+      if @forms.row(other) is some(form) and form.serial == given {
+        form.revision == change.original_revision
+      }
+    }
+  }
+
   // Whatever an office sends, it can't bring about two issued forms that may be one child's.
   claim if succeeds
       and is_new
@@ -233,7 +247,7 @@ pub fn State.apply(edit self, change: Change, today: time.Date, quota: Int = off
 
   claim if (old self).is_valid() { @is_valid() }
 
-  Change { id, revision, action } = change
+  Change { id, revision, action, .. } = change
   if @history.get((id.0, id.1, revision)) == action { return @form(id) }
 
   // These come second, so that a retransmission is answered even if the clock has been set back.
