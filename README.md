@@ -45,13 +45,13 @@ A datagram is `TAG TOKEN REQUEST`, in at most 1,200 bytes, with spaces between t
 | `REGISTER office form DETAILS` | that office | Files a form |
 | `CORRECT office form revision DETAILS` | that office | Replaces its details |
 | `DECIDE office form revision NEW` | a registrar | Gives it a number of its own |
-| `DECIDE office form revision SAME number` | a registrar | Merges it with the birth that has this number |
+| `DECIDE office form revision SAME number [revision]` | a registrar | Merges it with the birth that has this number |
 | `DECIDE office form revision REJECT` | a registrar | Turns it down |
 | `SHOW office form` | that office, or a registrar | Gives its standing and details |
 | `QUEUE [AFTER office form]` | a registrar | Lists the held forms |
 | `MATCHES office form [AFTER office form]` | a registrar | Lists the forms that it resembles |
 
-DETAILS is `yyyy-mm-dd place mother father order`. An office or a place is a code of up to 32 letters, digits and hyphens. A parent is up to 32 letters and digits, or `-` if unknown. Their case doesn't matter, but write names in lower case in OFFICES and REGISTRARS. `form` is a whole number, and `order` is the child's position in its delivery, from 1 to 99. `revision` is the one in the form's latest reply.
+DETAILS is `yyyy-mm-dd place mother father order`. An office or a place is a code of up to 32 letters, digits and hyphens. A parent is up to 32 letters and digits, or `-` if unknown. Their case doesn't matter, but write names in lower case in OFFICES and REGISTRARS. `form` is a whole number, and `order` is the child's position in its delivery, from 1 to 99. `revision` is the one in the form's latest reply. The one after SAME's number is that of the form which was issued the number, as MATCHES or SHOW gave it, and is 1 if it's left out.
 
 A reply gives the form's standing **as it is now**, so sending a held form again shows how its review ended. If replies cross, believe the higher revision.
 
@@ -71,7 +71,7 @@ A list is `LIST count END` or `LIST count MORE`, and then up to five forms, each
 | `future_date` | The birth is later than today in Bangladesh |
 | `form_in_use` | That form was filed with other details |
 | `no_such_form` | It was never filed |
-| `stale` | The form isn't at that revision, so look at it again |
+| `stale` | The form, or the one that it's to be merged with, isn't at that revision, so look at it again |
 | `no_such_number` | No other form is ISSUED with that number |
 | `other_order` | The two forms have different birth orders |
 | `has_duplicates` | Other forms are merged with this one, so it can't be rejected, merged or given another birth order until a registrar decides those again |
@@ -89,7 +89,7 @@ The proofs take the store's word for how its tables behave and for what it has s
 - A request is accepted unless one of the errors from `future_date` to `full` applies, and then it's refused for that reason.
 - A new form or a correction is saved as it was sent. It's held if it resembles another form by the rule above, leaving out those that are merged with it. The search for such forms misses none.
 - Otherwise a new form is issued the next number. A corrected form keeps its number and stays issued, unless it wasn't issued, or others are merged with it and the correction changes its date or a parent, or its place if it names no parent. Then it's held.
-- A decision gives the form the standing and the number that the registrar asked for, and leaves its details alone.
+- A decision gives the form the standing and the number that the registrar asked for, and leaves its details alone. A merge is made only if both forms are at the revisions that the registrar gave.
 - Only a DECIDE merges a form or takes it out of review, and no request changes a form other than the one that it names.
 - Twins never resemble each other. Forms with different birth orders never share a number, and two forms share one only if one of them was merged.
 - While a form shares its number with another, no request from an office changes its date, parents or birth order and leaves it with that number.

@@ -64,7 +64,7 @@ pub fn respond(staff: Staff, datagram: [u8]) -> Text? {
 spec fn may_send(caller: Caller, request: Request) -> Bool {
   match caller {
     :office(own) => request is :register(id, _) | :correct(id, _, _) | :show(id) and id.0 == own
-    :registrar(_) => request is :decide(_, _, _) | :show(_) | :queue(_) | :matches(_, _)
+    :registrar(_) => request is :decide(_, _, _, _) | :show(_) | :queue(_) | :matches(_, _)
   }
 }
 
@@ -81,10 +81,11 @@ spec fn change_for(caller: Caller, request: Request) -> Change? {
   match request {
     :register(id, birth) => Change { id, revision: 0, action: :register(birth) }
     :correct(id, revision, birth) => Change { id, revision, action: :correct(birth) }
-    :decide(id, revision, decision) => Change {
+    :decide(id, revision, decision, original_revision) => Change {
       id,
       revision,
       action: :decide(caller.code(), decision),
+      original_revision,
     }
     :show(_) | :queue(_) | :matches(_, _) => none
   }
@@ -96,7 +97,7 @@ fn is_allowed(caller: Caller, request: Request) -> Bool {
   match request {
     :register(id, _) | :correct(id, _, _) => caller == :office(id.0)
     :show(id) => caller == :office(id.0) or caller is :registrar(_)
-    :decide(_, _, _) | :queue(_) | :matches(_, _) => caller is :registrar(_)
+    :decide(_, _, _, _) | :queue(_) | :matches(_, _) => caller is :registrar(_)
   }
 }
 
@@ -129,8 +130,8 @@ fn run(caller: Caller, request: Request) -> Text {
   match request {
     :register(id, birth) => save(Change { id, revision: 0, action: :register(birth) })
     :correct(id, revision, birth) => save(Change { id, revision, action: :correct(birth) })
-    :decide(id, revision, decision) =>
-      save(Change { id, revision, action: :decide(caller.code(), decision) })
+    :decide(id, revision, decision, original_revision) =>
+      save(Change { id, revision, action: :decide(caller.code(), decision), original_revision })
     :show(id) => protocol.describe_in_full(id, database.state().form(id))
     :queue(after) => list((state, limit) => state.held(after, limit))
     :matches(id, after) => list((state, limit) => state.matches(id, after, limit))

@@ -364,6 +364,13 @@ test "a merge that's delayed doesn't join a form to details that the registrar n
     expect send("nasrin", "MATCHES teknaf 5") == "LIST 1 END\nISSUED savar 17 1 {first} {rina}"
     expect send("savar", "CORRECT savar 17 1 {karim}") == "ISSUED savar 17 2 {first}"
     expect send("nasrin", "DECIDE teknaf 5 1 SAME {first}") == "ERR stale"
+    expect send("nasrin", "DECIDE teknaf 5 1 SAME {first} {each(1, 3)}") == "ERR stale"
+
+    // A registrar who has seen the new details may still merge the two, and send that again.
+    merge = "DECIDE teknaf 5 1 SAME {first} 2"
+    expect send("nasrin", merge) == "DUPLICATE teknaf 5 2 {first}"
+    expect send("savar", "CORRECT savar 17 2 {rina}") == "HELD savar 17 3"
+    expect send("nasrin", merge) == "DUPLICATE teknaf 5 2 {first}"
   })
 }
 

@@ -15,7 +15,7 @@ pub type Step =
   | register(Two, Four, Details)
   | correct(Four, Details, is_stale: Bool)
   | new(Four)
-  | same(Four, serial: Four)
+  | same(Four, serial: Four, lag: Four)  // With a lag of 3, the registrar saw an earlier revision.
   | reject(Four)
   | resend(u8)
 
@@ -104,6 +104,7 @@ fn Model.outcome(self, change: Change) -> Row fails Refusal {
       original = @rows.first_where(
         other => other.serial == serial and other.id != row.id and other.standing == :issued
       ) else fail :no_such_number
+      if @revision(original.id) != change.original_revision { fail :stale }
       if original.birth.order != row.birth.order { fail :other_order }
       if has_duplicates { fail :has_duplicates }
       :duplicate(serial)
@@ -141,7 +142,12 @@ fn Model.change_for(self, step: Step) -> Change? {
       if is_stale { Change { ..change, revision: change.revision - 1 } } else { change }
     }
     :new(at) => @change_to(at, :decide("nasrin", :new))
-    :same(at, serial) => @change_to(at, :decide("nasrin", :same(1_000_000_001 + serial)))
+    :same(at, nth, lag) => {
+      serial: Serial = 1_000_000_001 + nth
+      change = @change_to(at, :decide("nasrin", :same(serial)))
+      original = @rows.first_where(row => row.serial == serial) else return change
+      Change { ..change, original_revision: @revision(original.id) - lag / 3 }
+    }
     :reject(at) => @change_to(at, :decide("nasrin", :reject))
     :resend(at) => @accepted[Int(at) % @accepted.size]
   }
@@ -235,7 +241,10 @@ fn Model.send(edit self, take change: Change, sender: Sender) -> Exchange {
     :register(birth) => "REGISTER {form} {details_text(birth)}"
     :correct(birth) => "CORRECT {form} {change.revision} {details_text(birth)}"
     :decide(_, :new) => "DECIDE {form} {change.revision} NEW"
-    :decide(_, :same(serial)) => "DECIDE {form} {change.revision} SAME {number.format(serial)}"
+    :decide(_, :same(serial)) => {
+      seen = if change.original_revision == 1 { "" } else { " {change.original_revision}" }
+      "DECIDE {form} {change.revision} SAME {number.format(serial)}{seen}"
+    }
     :decide(_, :reject) => "DECIDE {form} {change.revision} REJECT"
   }
 

@@ -23,7 +23,7 @@ pub data Envelope { tag: Str, token: Str, words: List<Str> }
 pub type Request =
   | register(FormId, Birth)
   | correct(FormId, Revision, Birth)
-  | decide(FormId, Revision, Decision)
+  | decide(FormId, Revision, Decision, original_revision: Revision)
   | show(FormId)
   | queue(after: FormId?)
   | matches(FormId, after: FormId?)
@@ -68,8 +68,12 @@ pub fn parse(words: [Str]) -> Request fails Malformed {
     ["REGISTER", office, form, ..] => :register(parse_id(office, form), parse_birth(words[3..]))
     ["CORRECT", office, form, revision, ..] =>
       :correct(parse_id(office, form), parse_revision(revision), parse_birth(words[4..]))
-    ["DECIDE", office, form, revision, ..] =>
-      :decide(parse_id(office, form), parse_revision(revision), parse_decision(words[4..]))
+    ["DECIDE", office, form, revision, ..] => {
+      id = parse_id(office, form)
+      decided_revision = parse_revision(revision)
+      (decision, original_revision) = parse_decision(words[4..])
+      :decide(id, decided_revision, decision, original_revision)
+    }
     ["SHOW", office, form] => :show(parse_id(office, form))
     ["QUEUE", ..] => :queue(parse_cursor(words[1..]))
     ["MATCHES", office, form, ..] => :matches(parse_id(office, form), parse_cursor(words[3..]))
@@ -94,13 +98,19 @@ fn parse_revision(word: Str) -> Revision fails Malformed {
   Revision(word.parse_digits(10) else fail :bad_revision)
 }
 
-fn parse_decision(words: [Str]) -> Decision fails Malformed {
+// Also returns the revision of the form that a merge is with, which is 1 unless it's given.
+fn parse_decision(words: [Str]) -> (Decision, Revision) fails Malformed {
   match words {
-    ["NEW"] => :new
-    ["SAME", digits] => :same(number.parse(digits) else fail :bad_number)
-    ["REJECT"] => :reject
+    ["NEW"] => (:new, 1)
+    ["SAME", digits] => (parse_merge(digits), 1)
+    ["SAME", digits, revision] => (parse_merge(digits), parse_revision(revision))
+    ["REJECT"] => (:reject, 1)
     else => fail :bad_request
   }
+}
+
+fn parse_merge(digits: Str) -> Decision fails Malformed {
+  :same(number.parse(digits) else fail :bad_number)
 }
 
 fn parse_birth(words: [Str]) -> Birth fails Malformed {

@@ -12,6 +12,8 @@ test "a malformed request says which part is wrong" {
   expect read("REGISTER savar 1 2027-01-03 savar m1 M1 1") fails :bad_parent
   expect read("REGISTER savar 1 2027-01-03 savar m1 f1 {each(0, 100)}") fails :bad_order
   expect read("DECIDE savar 1 x NEW") fails :bad_revision
+  expect read("DECIDE savar 1 1 SAME 10000000016 x") fails :bad_revision
+  expect read("DECIDE savar 1 1 SAME 10000000016 1 1") fails :bad_request
   expect read("DECIDE savar 1 1 {each("", "SAME", "NEW 1", "MERGE")}") fails :bad_request
 }
 

@@ -21,11 +21,16 @@ pub spec fn asks_for(words: [Str], request: Request) -> Bool {
       and names_form(words[1], words[2], id)
       and words[3].parse_digits(10) == revision
       and gives_details(words[4..], birth)
-    :decide(id, revision, decision) => words.size >= 5
+    :decide(id, revision, decision, original_revision) => words.size >= 5
       and words[0] == "DECIDE"
       and names_form(words[1], words[2], id)
       and words[3].parse_digits(10) == revision
       and gives_decision(words[4..], decision)
+      and if words.size == 7 {
+        words[6].parse_digits(10) == original_revision
+      } else {
+        original_revision == 1
+      }
     :show(id) => words.size == 3 and words[0] == "SHOW" and names_form(words[1], words[2], id)
     :queue(after) => words.size >= 1 and words[0] == "QUEUE" and gives_cursor(words[1..], after)
     :matches(id, after) => words.size >= 3
@@ -57,7 +62,7 @@ spec fn gives_decision(words: [Str], decision: Decision) -> Bool {
   match decision {
     :new => words.size == 1 and words[0] == "NEW"
     :same(serial) =>
-      words.size == 2 and words[0] == "SAME" and number.spells(words[1].bytes, serial)
+      2 <= words.size <= 3 and words[0] == "SAME" and number.spells(words[1].bytes, serial)
     :reject => words.size == 1 and words[0] == "REJECT"
   }
 }

@@ -247,7 +247,7 @@ pub fn State.apply(edit self, change: Change, today: time.Date, quota: Int = off
 
   claim if (old self).is_valid() { @is_valid() }
 
-  Change { id, revision, action, .. } = change
+  Change { id, revision, action, original_revision } = change
   if @history.get((id.0, id.1, revision)) == action { return @form(id) }
 
   // These come second, so that a retransmission is answered even if the clock has been set back.
@@ -259,7 +259,7 @@ pub fn State.apply(edit self, change: Change, today: time.Date, quota: Int = off
   var form = match action {
     :register(birth) => @register(id, birth)
     :correct(birth) => @correct(id, @form_at(id, revision), birth)
-    :decide(_, decision) => @decide(id, @form_at(id, revision), decision)
+    :decide(_, decision) => @decide(id, @form_at(id, revision), decision, original_revision)
   }
 
   form.revision = revision + 1
@@ -299,13 +299,20 @@ fn State.correct(self, id: FormId, form: Form, birth: Birth) -> Form fails Refus
   corrected
 }
 
-fn State.decide(edit self, id: FormId, form: Form, decision: Decision) -> Form fails Refusal {
+fn State.decide(
+  edit self,
+  id: FormId,
+  form: Form,
+  decision: Decision,
+  original_revision: Revision,
+) -> Form fails Refusal {
   match decision {
     :new => @issue(id, form)
     :same(serial) => {
       owner = @owners.get(serial)?.form else fail :no_such_number
       original = @form(owner)
       if owner == id or original.standing is not :issued { fail :no_such_number }
+      if original.revision != original_revision { fail :stale }
       if original.birth.order != form.birth.order { fail :other_order }
       if @has_duplicates(form) { fail :has_duplicates }
       Form { ..form, standing: :duplicate(serial) }

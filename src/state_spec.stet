@@ -63,6 +63,12 @@ spec fn State.refusal(self, change: Change, today: time.Date, quota: Int) -> Ref
       }
 
       if any other: FormId {
+        @is_issued(other, serial) and @forms.row(other)?.revision != change.original_revision
+      } {
+        return :stale
+      }
+
+      if any other: FormId {
         @is_issued(other, serial) and @forms.row(other)?.birth.order != form.birth.order
       } {
         return :other_order
