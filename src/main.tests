@@ -423,6 +423,14 @@ test "a registrar finds a held form and what it resembles" {
   })
 }
 
+test "a registrar finds the forms that share a number, even once they no longer resemble its form" {
+  with_held_form(() => {
+    expect send("nasrin", "DECIDE teknaf 5 1 SAME {first}") == "DUPLICATE teknaf 5 2 {first}"
+    expect send("savar", "CORRECT savar 17 1 {karim}") == "HELD savar 17 2"
+    expect send("nasrin", "MATCHES savar 17") == "LIST 1 END\nDUPLICATE teknaf 5 2 {first} {rina}"
+  })
+}
+
 test "a long list comes in pages" {
   with_server(() => {
     report = "2027-01-03 savar m1 - 1"
