@@ -189,6 +189,27 @@ test "the register agrees with the model" (steps: [Step; 40]) {
   }
 }
 
+test "a registrar is shown why a form lost its number, and all who'd share it" (steps: [Step; 40]) {
+  var register = State.new(), model = Model {}
+  for step in steps {
+    change = model.change_for(step) else continue
+    was_issued = register.forms.get(change.id)?.standing == :issued
+    _ = model.apply(change)
+    form = register.apply(change, today) catch _ { continue }
+    if was_issued and form.standing == :held {
+      expect not register.matches(change.id, none, 99).is_empty()
+    }
+
+    for (id, own) in register.forms.all().to_list() {
+      for (other_id, other) in register.forms.all().to_list() {
+        if other_id != id and own.serial is not none and other.number() == own.serial {
+          expect register.matches(id, none, 99).has(other_id)
+        }
+      }
+    }
+  }
+}
+
 // ## The whole desk
 // main.tests sends these steps to the server as datagrams, and compares every reply.
 
