@@ -49,7 +49,7 @@ A datagram is `TAG TOKEN REQUEST`, in at most 1,200 bytes, with spaces between t
 | `DECIDE office form revision REJECT` | a registrar | Turns it down |
 | `SHOW office form` | that office, or a registrar | Gives its standing and details |
 | `QUEUE [AFTER office form]` | a registrar | Lists the held forms |
-| `MATCHES office form [AFTER office form]` | a registrar | Lists the forms that it resembles |
+| `MATCHES office form [AFTER office form]` | a registrar | Lists the forms that it resembles, unless they were rejected, and those that are merged with it |
 
 DETAILS is `yyyy-mm-dd place mother father order`. An office or a place is a code of up to 32 letters, digits and hyphens. A parent is up to 32 letters and digits, or `-` if unknown. Their case doesn't matter, but write names in lower case in OFFICES and REGISTRARS. `form` is a whole number, and `order` is the child's position in its delivery, from 1 to 99. `revision` is the one in the form's latest reply. The one after SAME's number is that of the form which was issued the number, as MATCHES or SHOW gave it, and is 1 if it's left out.
 
@@ -74,7 +74,7 @@ A list is `LIST count END` or `LIST count MORE`, and then up to five forms, each
 | `stale` | The form, or the one that it's to be merged with, isn't at that revision, so look at it again |
 | `no_such_number` | No other form is ISSUED with that number |
 | `other_order` | The two forms have different birth orders |
-| `has_duplicates` | Other forms are merged with this one, so it can't be rejected, merged or given another birth order until a registrar decides those again |
+| `has_duplicates` | Other forms are merged with this one, so it can't be rejected, merged or given another birth order until a registrar decides those again. MATCHES lists them |
 | `full` | The office's forms have 200,000 revisions in all, or the numbers have run out |
 
 A form is held if it has the birth order of another that wasn't rejected, and either

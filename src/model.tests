@@ -55,11 +55,16 @@ fn Row.is_duplicate_of(self, other: Row) -> Bool {
   other.serial is some(serial) and @standing == :duplicate(serial)
 }
 
-fn Model.matches(self, row: Row) -> List<FormId> {
+fn Model.suspects(self, row: Row) -> List<FormId> {
   others = @rows.filter(
     other => other.id != row.id and other.standing != :rejected and not other.is_duplicate_of(row)
   )
-  others.filter(other => may_be_one_birth(row.birth, other.birth)).map(other => other.id).sorted()
+  others.filter(other => may_be_one_birth(row.birth, other.birth)).map(other => other.id)
+}
+
+fn Model.matches(self, row: Row) -> List<FormId> {
+  merged = @rows.filter(other => other.is_duplicate_of(row)).map(other => other.id)
+  (@suspects(row) + merged).sorted()
 }
 
 fn Model.held(self) -> List<FormId> {
@@ -87,12 +92,12 @@ fn Model.outcome(self, change: Change) -> Row fails Refusal {
 
   has_duplicates = @rows.any(other => other.is_duplicate_of(row))
   row.standing = match change.action {
-    :register(_) => if @matches(row).is_empty() { :issued } else { :held }
+    :register(_) => if @suspects(row).is_empty() { :issued } else { :held }
     :correct(birth) => {
       if has_duplicates and birth.order != row.birth.order { fail :has_duplicates }
       merges_stand = not has_duplicates or identity(row.birth) == identity(birth)
       row.birth = birth
-      if row.standing == :issued and merges_stand and @matches(row).is_empty() {
+      if row.standing == :issued and merges_stand and @suspects(row).is_empty() {
         :issued
       } else {
         :held

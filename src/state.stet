@@ -128,9 +128,14 @@ pub fn State.held(self, after: FormId?, limit: Size) -> List<FormId> {
   @forms.all_by(it => it.held).after(after).limit(limit).keys()
 }
 
-// The same for the forms that this one may duplicate.
+// The same for the forms that this one may duplicate, and those that are merged with it.
 pub fn State.matches(self, id: FormId, after: FormId?, limit: Size) -> List<FormId> fails Refusal {
-  var found = forms.suspects(@forms, id, @form(id), system.no_limit)
+  form = @form(id)
+  var found = forms.suspects(@forms, id, form, system.no_limit)
+  if form.serial is some(serial) {
+    found += @forms.all_with_key(it => it.original, serial).keys()
+  }
+
   if after is some(last) { found.retain(other => other > last) }
   found.sort()
   found.dedup()
