@@ -69,6 +69,19 @@ def ask(caller, requests, stop_after=None):
     return replies
 
 
+def seconds_for(request):
+    """How long a registrar's request takes at best, which a busy machine hardly changes."""
+    times = []
+    with socket.socket(socket.AF_INET, socket.SOCK_DGRAM) as link:
+        link.settimeout(30)
+        for _ in range(50):
+            began = time.monotonic()
+            link.sendto(f"t {token('nasrin')} {request}".encode(), ("127.0.0.1", PORT))
+            assert link.recv(1200).startswith(b"t LIST 5 MORE\n"), request
+            times.append(time.monotonic() - began)
+    return min(times)
+
+
 def reports(office):
     """Pairs of twins, who all share a date and a place, as is hardest for the search."""
     return [
@@ -100,6 +113,9 @@ try:
     largest = "QUEUE".ljust(1200 - len(f"0 {token('nasrin')} "))
     for request in [largest, f"MATCHES teknaf {FORMS - 1}"]:
         assert ask("nasrin", [request])[0].startswith("LIST 5 MORE\n"), request
+
+    # Other requests wait while a page is put together, so it mustn't visit every match.
+    assert seconds_for(f"MATCHES teknaf {FORMS - 1}") < 20 * seconds_for("QUEUE"), "a slow page"
 
     server.terminate()
     assert server.wait(30) == 0, "the server didn't stop cleanly"
