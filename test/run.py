@@ -24,7 +24,7 @@ def launch(port):
         [os.environ["PROGRAM"], "--listen", f"127.0.0.1:{port}", "--data", "data"],
         env={
             **os.environ,
-            "OFFICES": f"savar:{token('savar')},teknaf:{token('teknaf')}",
+            "OFFICES": ",".join(f"{name}:{token(name)}" for name in ["savar", "teknaf", "khulna"]),
             "REGISTRARS": f"nasrin:{token('nasrin')}",
         },
         stdout=subprocess.PIPE,
@@ -114,8 +114,22 @@ try:
     for request in [largest, f"MATCHES teknaf {FORMS - 1}"]:
         assert ask("nasrin", [request])[0].startswith("LIST 5 MORE\n"), request
 
-    # Other requests wait while a page is put together, so it mustn't visit every match.
-    assert seconds_for(f"MATCHES teknaf {FORMS - 1}") < 20 * seconds_for("QUEUE"), "a slow page"
+    # Khulna reports two births over and over, and the second one's reports are all merged.
+    crowd = [f"REGISTER khulna {i} 2021-01-01 khulna m{i % 2} f{i % 2} 1" for i in range(FORMS)]
+    ask("khulna", crowd[:2])
+    number = ask("khulna", crowd)[1].split()[4]
+    ask("nasrin", [f"DECIDE khulna {i} 1 SAME {number}" for i in range(3, FORMS, 2)])
+
+    # Other requests wait while a page is put together, so none may visit the whole of a long list.
+    allowed = 20 * seconds_for("QUEUE")
+    for request, middle in [
+        ("QUEUE", "teknaf"),
+        (f"MATCHES teknaf {FORMS - 1}", "savar"),  # by place
+        ("MATCHES khulna 0", "khulna"),  # by parent
+        ("MATCHES khulna 1", "khulna"),  # by merge
+    ]:
+        for page in [request, f"{request} AFTER {middle} {FORMS // 2}"]:
+            assert seconds_for(page) < allowed, f"{page} is slow"
 
     server.terminate()
     assert server.wait(30) == 0, "the server didn't stop cleanly"
