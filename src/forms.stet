@@ -28,7 +28,7 @@ pub fn Form.number(self) -> Serial? {
   }
 }
 
-// Every form in a range that `suspects` walks resembles the birth that it's looking for. So a
+// Every form in a range that a `Search` walks resembles the birth that it's looking for. So a
 // search stays quick even if thousands of births share a date and a place.
 pub data FormIndexes {
   parent: store.Index<(Text, Int)>,            // a parent, and `order_and_day`
@@ -56,63 +56,78 @@ pub FormIndexes is store.Indexes<FormId, Form> {
 
 pub type Forms = store.Table<FormId, Form, store.InMemory, FormIndexes>
 
-// Returns whether this is a reason to hold `form`. It isn't once a registrar has merged it into
-// that.
-pub fn Form.casts_doubt_on(self, form: Form) -> Bool {
-  is_merged = @standing is :duplicate(serial) and serial == form.serial
-  @standing is not :rejected and not is_merged and resembles(form.birth, @birth)
+// A search for other forms that may be reports of this birth.
+pub data Search {
+  id: FormId,
+  birth: Birth,
+  skip_merged_into: Serial?,
+  after: FormId? = none,  // Only later forms are wanted.
+  limit: Int,
+  any_will_do: Bool = false,  // It needn't find the first `limit` in order, so it can stop sooner.
 }
 
-pub spec fn is_suspect(forms: Forms, id: FormId, form: Form, other_id: FormId) -> Bool {
-  other_id != id and forms.row(other_id) is some(other) and other.casts_doubt_on(form)
+fn Search.suspects(self, id: FormId, other: Form) -> Bool {
+  is_merged = other.standing is :duplicate(serial) and serial == @skip_merged_into
+  id != @id and other.standing is not :rejected and not is_merged and resembles(@birth, other.birth)
 }
 
-// Returns the forms that this one may duplicate, some of them more than once. Each walk of an index
-// stops once it has found `limit`.
-pub fn suspects(forms: Forms, id: FormId, form: Form, limit: Int) -> List<FormId> {
-  claim every other in result { is_suspect(forms, id, form, other) }
+spec fn Search.is_suspect(self, forms: Forms, id: FormId) -> Bool {
+  forms.row(id) is some(other) and @suspects(id, other)
+}
+
+// Whether a search from the start has to find this form. The prover can't follow `after` within one
+// index key, so later pages are only tested.
+spec fn Search.wants(self, forms: Forms, id: FormId) -> Bool {
+  @after is none and @is_suspect(forms, id)
+}
+
+// Returns suspects in no order, and some of them more than once. It takes the first `limit` for
+// each index key, so they include the first `limit` of all, unless any will do.
+pub fn Search.run(self, forms: Forms) -> List<FormId> {
+  claim every other in result { @is_suspect(forms, other) }
 
   // It misses none, unless it has found `limit` already.
   claim every other: FormId {
-    if is_suspect(forms, id, form, other) { result.has(other) or result.size >= limit }
+    if @wants(forms, other) { result.has(other) or result.size >= @limit }
   }
 
+  at = order_and_day(@birth)
+  (first, last) = (at - max_days_apart, at + max_days_apart)
   var found = List<FormId>()
-  if form.birth.mother is some(parent) { found += by_parent(forms, id, form, parent, limit) }
-  if form.birth.father is some(parent) { found += by_parent(forms, id, form, parent, limit) }
+  if @birth.mother is some(parent) { found += @by_parent(forms, parent, first, last) }
+  if @birth.father is some(parent) { found += @by_parent(forms, parent, first, last) }
   for named in Named.all {
-    if form.birth.named().leaves_room_for(named) {
-      found += by_place(forms, id, form, named, limit)
-    }
+    if @birth.named().leaves_room_for(named) { found += @by_place(forms, named) }
   }
 
   found
 }
 
-fn by_parent(forms: Forms, id: FormId, form: Form, parent: Parent, limit: Int) -> List<FormId> {
-  proved require form.birth.has_parent(parent)
+// Only one day's forms are in the order of their ids, so this halves the range of `order_and_day`
+// until it has each day on which the parent has any.
+fn Search.by_parent(self, forms: Forms, parent: Parent, first: Int, last: Int) -> List<FormId> {
+  proved require first <= last
 
-  claim every other in result { is_suspect(forms, id, form, other) }
+  claim terminates
+  decreases last - first
+  claim every other in result { @is_suspect(forms, other) }
   claim every other: FormId {
-    if is_suspect(forms, id, form, other) and names_parent(forms, other, parent) {
-      result.has(other) or result.size >= limit
+    if @wants(forms, other) and is_child(forms, other, parent, first, last) {
+      result.has(other) or result.size >= @limit
     }
   }
 
-  at = order_and_day(form.birth)
-  var found = List<FormId>()
-  for row in walk_children(forms, parent, at - max_days_apart, at + max_days_apart) {
-    invariant every other: FormId {
-      if is_suspect(forms, id, form, other) and names_parent(forms, other, parent) {
-        found.has(other) or _rest.rows_left().get(other) is not none
-      }
-    }
-
-    if row.key() != id and row.value().casts_doubt_on(form) { found.push(row.key()) }
-    if found.size >= limit { break }
+  if walk_children(forms, parent, first, last).limit(1).keys().is_empty() { return [] }
+  if first == last {
+    return @among(forms.all_with_key(it => it.parent, (parent, first)))
   }
 
-  found
+  middle = first + (last - first) / 2
+
+  // allow(deep-input): a range of 361 days is halved at most nine times
+  earlier = @by_parent(forms, parent, first, middle)
+  if @any_will_do and earlier.size >= @limit { return earlier }
+  earlier + @by_parent(forms, parent, middle + 1, last)
 }
 
 type ParentWalk = store.Iter<FormId, Form, store.InMemory, store.ByIndex<(Text, Int)>>
@@ -148,32 +163,54 @@ fn walk_children(forms: Forms, parent: Parent, first: Int, last: Int) -> ParentW
   walk
 }
 
-fn by_place(forms: Forms, id: FormId, form: Form, named: Named, limit: Int) -> List<FormId> {
-  claim every other in result { is_suspect(forms, id, form, other) }
+fn Search.by_place(self, forms: Forms, named: Named) -> List<FormId> {
+  claim every other in result { @is_suspect(forms, other) }
   claim every other: FormId {
-    if is_suspect(forms, id, form, other) and is_beside(forms, other, form.birth, named) {
-      result.has(other) or result.size >= limit
+    if @wants(forms, other) and is_beside(forms, other, @birth, named) {
+      result.has(other) or result.size >= @limit
     }
   }
 
-  key = (form.birth.place, form.birth.order, form.birth.date.day_number(), named.name)
+  key = (@birth.place, @birth.order, @birth.date.day_number(), named.name)
+  @among(forms.all_with_key(it => it.place, key))
+}
+
+type KeyWalk = store.Iter<FormId, Form, store.InMemory, store.ByIndex<FormId>>
+
+// Returns the first suspects among the forms that share an index key.
+fn Search.among(self, take walk: KeyWalk) -> List<FormId> {
+  spec rows = (old walk).plan.rows
+  proved require not walk.has_started and walk.plan.is_exact and not walk.plan.is_limited
+  proved require identical(walk.rows_left(), walk.plan.rows)
+
+  claim every id in result { rows.get(id) is some(form) and @suspects(id, form) }
+  claim every id: FormId {
+    if @after is none and rows.get(id) is some(form) and @suspects(id, form) {
+      result.has(id) or result.size >= @limit
+    }
+  }
+
+  if @after is some(last) { walk = walk.after(last) }
   var found = List<FormId>()
-  for row in forms.all_with_key(it => it.place, key) {
-    invariant every other: FormId {
-      if is_suspect(forms, id, form, other) and is_beside(forms, other, form.birth, named) {
-        found.has(other) or _rest.rows_left().get(other) is not none
+  for row in take walk {
+    invariant every id: FormId {
+      if @after is none and rows.get(id) is some(form) and @suspects(id, form) {
+        found.has(id) or _rest.rows_left().get(id) is not none
       }
     }
 
-    if row.key() != id and row.value().casts_doubt_on(form) { found.push(row.key()) }
-    if found.size >= limit { break }
+    if @suspects(row.key(), row.value()) { found.push(row.key()) }
+    if found.size >= @limit { break }
   }
 
   found
 }
 
-spec fn names_parent(forms: Forms, id: FormId, parent: Parent) -> Bool {
-  forms.row(id) is some(form) and form.birth.has_parent(parent)
+// Whether the form names this parent, and its `order_and_day` is from `first` to `last`.
+spec fn is_child(forms: Forms, id: FormId, parent: Parent, first: Int, last: Int) -> Bool {
+  forms.row(id) is some(form)
+    and form.birth.has_parent(parent)
+    and first <= order_and_day(form.birth) <= last
 }
 
 // Whether the form has this birth's date and place, and names just these parents.

@@ -194,6 +194,28 @@ test "the register agrees with the model" (steps: [Step; 40]) {
   }
 }
 
+test "pages of a crowd's matches skip and repeat nothing" (
+  crowd: [(Two, Details); 30],
+  page_size: Four,
+) {
+  var register = State.new(), model = Model {}
+  for form, (office, details) in crowd {
+    change = Change { id: (offices[office], form), revision: 0, action: :register(details.birth()) }
+    expect model.apply(change) is none
+    _ = register.apply(change, today)
+  }
+
+  for row in model.rows {
+    var listed = List<FormId>()
+    for expected in model.matches(row).chunks(page_size + 1) {
+      expect register.matches(row.id, listed.last(), page_size + 1) == expected
+      listed.extend(expected)
+    }
+
+    expect register.matches(row.id, listed.last(), page_size + 1).is_empty()
+  }
+}
+
 test "a registrar is shown why a form lost its number, and all who'd share it" (steps: [Step; 40]) {
   var register = State.new(), model = Model {}
   for step in steps {

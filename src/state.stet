@@ -1,12 +1,11 @@
 // The register, which is all that the desk saves, and the one way to change it.
 part privacy, state_spec
 
-import system
 import time
 import server/saved_state
 import server/store
 import ./birth { Birth, Code, is_same_child, resembles }
-import ./forms { Form, FormId, FormNumber, Forms, Revision }
+import ./forms { Form, FormId, FormNumber, Forms, Revision, Search }
 import ./number { Serial }
 
 // The most revisions that an office's forms may have in all, so that one office can't fill the
@@ -131,12 +130,11 @@ pub fn State.held(self, after: FormId?, limit: Size) -> List<FormId> {
 // The same for the forms that this one may duplicate, and those that are merged with it.
 pub fn State.matches(self, id: FormId, after: FormId?, limit: Size) -> List<FormId> fails Refusal {
   form = @form(id)
-  var found = forms.suspects(@forms, id, form, system.no_limit)
+  var found = Search { id, birth: form.birth, skip_merged_into: none, after, limit }.run(@forms)
   if form.serial is some(serial) {
-    found += @forms.all_with_key(it => it.original, serial).keys()
+    found += @forms.all_with_key(it => it.original, serial).after(after).limit(limit).keys()
   }
 
-  if after is some(last) { found.retain(other => other > last) }
   found.sort()
   found.dedup()
   found.truncate(limit)
@@ -332,7 +330,15 @@ fn State.decide(
 fn State.is_suspected(self, id: FormId, form: Form) -> Bool {
   claim result == @has_lookalike(id, form.birth, form.serial)
 
-  not forms.suspects(@forms, id, form, limit: 1).is_empty()
+  search = Search {
+    id,
+    birth: form.birth,
+    skip_merged_into: form.serial,
+    limit: 1,
+    any_will_do: true,
+  }
+
+  not search.run(@forms).is_empty()
 }
 
 // Returns whether other forms have been given this one's number.
