@@ -38,7 +38,7 @@ ask f savar-demo-token-1 CORRECT savar 17 1 2027-01-03 dhaka m501 f772 1
 SIGTERM stops it. After the first start, set `DATA_THERE=1`, and it won't start again from the first number if its data goes missing.
 
 ## The protocol
-A datagram is `TAG TOKEN REQUEST`, in at most 1,200 bytes, with spaces between the words. The tag is up to 32 printable ASCII characters of your choice. The reply begins with it, so use a new one for each request. A datagram with no tag and token gets no reply.
+A datagram is `TAG TOKEN REQUEST`, in at most 1,200 bytes, with spaces between the words. The tag is up to 32 printable ASCII characters of your choice. The reply begins with it, so use a new one for each request. A datagram gets no reply if it's too long, isn't UTF-8, or has no tag and token.
 
 | Request | From | What it does |
 |-|-|-|
@@ -92,7 +92,7 @@ The proofs take the store's word for how its tables behave and for what it has s
 - A decision gives the form the standing and the number that the registrar asked for, and leaves its details alone. A merge is made only if both forms are at the revisions that the registrar gave.
 - Only a DECIDE merges a form or takes it out of review, and no request changes a form other than the one that it names.
 - Twins never resemble each other. Forms with different birth orders never share a number, and two forms share one only if one of them was merged.
-- While a form shares its number with another, no request from an office changes its date, parents or birth order and leaves it with that number.
+- If a form shares its number with another, an office can't change its date, parents or birth order without putting it under review.
 - A number never moves to another form, and a form never gets a second number of its own. The store also checks this at run time, on every change, and that no request is forgotten.
 
 **From a datagram to its reply** (src/protocol.stet, src/desk.stet and src/main.stet), these are proved:
@@ -104,12 +104,12 @@ The proofs take the store's word for how its tables behave and for what it has s
 **Who may do what** is proved too, once the token's owner has been found:
 - A well-formed request that its sender may not make gets `ERR denied`, without a look at the register. An office changes only its own forms, and a decision is saved in the name of the registrar who sent it.
 - An office's SHOW is answered from its own form alone.
-- Filing or correcting a form tells an office at most three things about other forms (src/privacy.stet): whether any resembles this one, whether any is merged with it, and, if it's issued a new number, how many were issued before. It isn't told which forms, whose they are or how many, though a form that a registrar has merged shows the number that it was given. This leaves out how long a reply takes, and `ERR try_again`.
+- Filing or correcting a form tells an office at most three things about other forms (src/privacy.stet): whether any resembles this one, whether any is merged with it, and, if it's issued a new number, how many were issued before. It isn't told which forms, whose they are or how many, though a form that a registrar has merged shows the number that it was given. That's for one request, and several can add up to more (NOTES.md). It also leaves out how long a reply takes, and `ERR try_again`.
 
 **These are only tested:**
 - Finding a token's owner, and refusing to start with bad tokens.
-- What QUEUE and MATCHES list and how they're paged, that a registrar may ask for them, the wording of a form's details, and which part a `bad_` error names.
+- What QUEUE and MATCHES list, how they're paged, that a page is quick however long the list is, that a registrar may ask for them, the wording of a form's details, and which part a `bad_` error names.
 - That a refusal gets from the register to its reply unchanged, that a reply is sent at all, and which day it is in Bangladesh.
 - The whole server against a slow model. Random requests from offices, registrars and a stranger are sent as datagrams, across a power cut, and every reply has to be the model's. Another test has an office pry at registers that differ only in what it may not learn.
 - That replies stay true through crashes, power cuts, a bad disk and requests that arrive together. These are simulated, and test/run.py kills the built server amid lost and repeated datagrams.
-- That `DATA_THERE=1` stops a desk whose data is missing. test/lost_data.py also removes or empties each of its files in turn. Nothing notices an old copy of the data that's put in its place.
+- That `DATA_THERE=1` stops a desk whose data is missing. test/lost_data.py also removes or empties each of its files in turn. Nothing notices an old copy of the data that's put in its place, or a journal that loses its end between a crash and the next start.
