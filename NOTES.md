@@ -1,16 +1,7 @@
 # Notes
 
 ## Open questions
-SPEC.md is a brief, so these were decided here. The owner may want them otherwise.
-
-- **What is birth order?** It's taken as the order within one delivery, so a single child is 1. Forms with different orders are never suspected of being one birth, even from different offices. So a second report with the wrong order gets a number of its own. A registrar can reject it, but can't merge it until its office has corrected the order.
-- **What makes a suspected duplicate?** The same birth order, and either a parent in common with dates at most 180 days apart, or the same date and place with no parent to tell the two apart. A second report whose year is wrong looks like a sibling, and gets a number, even if the year is 0027. So does one whose only parent's reference is mistyped, or has lost a leading zero. Refusing very old dates and checking references would need the owner's rules for them.
-- **What about a second report from the same office?** It's held too, since it may be a twin whose order was mistyped.
-- **Should a rejection outlast its form?** A rejected form holds up no other, so an office that files the same details under a new form number gets a number with no review. Holding those would also hold an honest report of a birth whose first form was turned down.
-- **Should a refusal be final?** It isn't remembered, so a late copy of a refused request is accepted if the reason has gone, as when a CORRECT overtakes its REGISTER. It's still made only once. Remembering refusals would need an id on each request.
-- **Who may send what?** Each office and each registrar has a token. Datagrams aren't encrypted, so real records would need a private network.
-- **How much may an office learn of other forms?** HELD tells it that some form resembles its own, so by filing a made-up form it can find out whether a parent has a child on record near a date, and with about nine it can find the exact day. Those forms stay on file, but it can correct them to other details, and no request shows a registrar what they said before. Only its quota limits this. Serials count up, so a new number also tells it how many have been issued.
-- **What does a number look like?** A ten-digit serial and a check digit. It holds no date or place, since those can be corrected. Serials count up, so a desk that's restored from an old copy of its data would issue some of them again, and so would one whose journal lost its end after a crash. Random serials would avoid that, though the lost forms would still get new numbers.
+None.
 
 ## Rules that must always hold
 1. Sending an accepted request again never creates another number or changes anything, however late it arrives, and even after a restart.
@@ -24,6 +15,11 @@ SPEC.md is a brief, so these were decided here. The owner may want them otherwis
 9. With `DATA_THERE=1`, a desk whose data is missing doesn't start.
 
 ## Other rules
+- Birth order is the order within one delivery, so a single child is 1. A second report with the wrong order gets a number of its own. A registrar can reject it, but can't merge it until its office has corrected the order.
+- README.md's rule for a suspected duplicate, with its 180 days, applies within one office too. A second report that it misses gets a number, as when the year is wrong, or the only parent's reference is mistyped or has lost a leading zero.
+- A refusal isn't remembered, so a late copy of a refused request is accepted if the reason has gone, as when a CORRECT overtakes its REGISTER. It's still made only once.
+- An office may learn what HELD and a new number tell it. With a made-up form it can find out whether a parent has a child on record near a date, and with about nine the exact day. It can then correct those forms, and no request shows a registrar what they said before. Only its quota limits this.
+- A number is a serial that counts up, and a check digit. It holds no date or place, since those can be corrected.
 - Requests are the same if they mean the same. The tag, the sender's address, spacing, the case of a code or a parent, and leading zeros in a form's number, a revision or an order don't count. Nor does the revision after SAME's number, once that merge has been made. The same decision from another registrar is `stale`.
 - A registrar can decide any form, and not only a held one, so a mistake can be reversed. A form that's made NEW again gets its old number back.
 - An issued form stays issued after a correction, unless it then resembles a form that isn't merged with it. That's so even if a registrar has told the two apart before.
@@ -33,4 +29,4 @@ SPEC.md is a brief, so these were decided here. The owner may want them otherwis
 - A form can't give one reference for both parents.
 - An office's quota never stops a retransmission or a registrar.
 - A full or failing disk gives `ERR try_again`. So does full memory, even to a registrar's decision, since the whole register is kept there.
-- Tokens are read at startup. The server won't start if an office and a registrar share one, and one of under 16 bytes never gets a reply.
+- Tokens are read at startup. The server won't start if an office and a registrar share one.

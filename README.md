@@ -5,7 +5,7 @@ A UDP server that issues birth registration numbers over unreliable links. An of
 It's a pilot for invented records. Datagrams and their tokens aren't encrypted, so keep it on a private network.
 
 ## Running it
-Build it with `stet build`, and start it with a token of at least 16 bytes for each office and registrar. Use random ones, and not these.
+Build it with `stet build`, and start it with a token of at least 16 bytes for each office and registrar. Use random ones, and not these. A token that's shorter, or has a space in it, may still let the server start, but it never gets a reply. At most it gets `ERR denied`, if 16 bytes or more come before the space.
 
 ```bash
 OFFICES=savar:savar-demo-token-1,teknaf:teknaf-demo-token-2 REGISTRARS=nasrin:nasrin-demo-token-3 \
@@ -35,7 +35,7 @@ ask f savar-demo-token-1 CORRECT savar 17 1 2027-01-03 dhaka m501 f772 1
 # f ISSUED savar 17 2 10000000016
 ```
 
-SIGTERM stops it. After the first start, set `DATA_THERE=1`, and it won't start again from the first number if its data goes missing.
+SIGTERM stops it. After the first start, set `DATA_THERE=1`, and it won't start again from the first number if its data goes missing. That doesn't notice an old copy of the data, and **starting from an old copy would issue numbers a second time.**
 
 ## The protocol
 A datagram is `TAG TOKEN REQUEST`, in at most 1,200 bytes, with spaces between the words. The tag is up to 32 printable ASCII characters of your choice. The reply begins with it, so use a new one for each request. A datagram gets no reply if it's too long, isn't UTF-8, or has no tag and token.

@@ -184,6 +184,18 @@ test "a token has to be exact, and stops working once it's replaced" {
   })
 }
 
+test "a token with a space in it lets the server start, but never works" {
+  with_server(() => {
+    (spaced, reply) = each(
+      ("{"x".repeat(15)} {token("savar")}", ""),
+      ("{"x".repeat(16)} {token("savar")}", "t ERR denied\n"),
+    )
+    start(["OFFICES=savar:{spaced}"])
+    expect exchange("savar", "t {spaced} SHOW savar 17") == reply
+    expect send("nasrin", "QUEUE") == "LIST 0 END"
+  })
+}
+
 test "an office and a registrar who share a name don't share their rights" {
   with_held_form(() => {
     start(["REGISTRARS=teknaf:{token("nasrin")}"])
