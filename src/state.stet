@@ -233,6 +233,20 @@ pub fn State.apply(edit self, change: Change, today: time.Date, quota: Int = off
     }
   }
 
+  // Nor can it give a rejected birth a number. A form that has one and may be that birth's had the
+  // same number before, and could be taken for that birth then too.
+  claim if succeeds and change.action is not :decide(_, _) and result.number() is not none {
+    every other: FormId {
+      if @forms.row(other) is some(rejected)
+          and rejected.standing is :rejected
+          and resembles(result.birth, rejected.birth) {
+        was is some(form)
+          and form.number() == result.number()
+          and resembles(form.birth, rejected.birth)
+      }
+    }
+  }
+
   // Nor can it put another child under a number that forms share, in however many steps.
   claim if succeeds and (old self).is_valid() and change.action is not :decide(_, _) {
     every other: FormId {
