@@ -1,18 +1,19 @@
 # Notes
 
 ## Open questions
-None.
+- **Should a correction be held if it brings an issued form closer to a rejected one that it already resembled?** It isn't, so that a stray report can't hold up the true form. But say an office has an issued form that only just resembles a later report, and a registrar rejects the report. The office can then correct the issued form to the report's very details, and it keeps its number. The desk can't tell that from mending the true form, so a registrar who doubts both should reject both.
 
 ## Rules that must always hold
 1. Sending an accepted request again never creates another number or changes anything, however late it arrives, and even after a restart.
 2. What the desk has told an office is never lost in a crash.
 3. Twins with different birth orders never share a number.
 4. A suspected duplicate gets no number until a registrar decides, and only a registrar can merge it. No office can make a shared number another child's.
-5. A number belongs to one form for ever, and a form never gets a second number of its own.
-6. A number with one wrong digit, or two neighboring digits swapped, is never taken for another.
-7. An office can read and change only its own forms, and can't decide a review. Of other forms it learns only whether any resembles one of its own or is merged with it, the number that a registrar merges its form into, and how many numbers have been issued.
-8. A good request is accepted, a decision does what the registrar asked, and the number in a reply is the one that was saved.
-9. With `DATA_THERE=1`, a desk whose data is missing doesn't start.
+5. While a form stands rejected, only a registrar can give its birth a number, whether it's filed again or another form is corrected into it.
+6. A number belongs to one form for ever, and a form never gets a second number of its own.
+7. A number with one wrong digit, or two neighboring digits swapped, is never taken for another.
+8. An office can read and change only its own forms, and can't decide a review. Of other forms it learns only whether any is a reason to hold one of its own or is merged with it, the number that a registrar merges its form into, and how many numbers have been issued.
+9. A good request is accepted, a decision does what the registrar asked, and the number in a reply is the one that was saved.
+10. With `DATA_THERE=1`, a desk whose data is missing doesn't start.
 
 ## Other rules
 - Birth order is the order within one delivery, so a single child is 1. A second report with the wrong order gets a number of its own. A registrar can reject it, but can't merge it until its office has corrected the order.
@@ -22,10 +23,11 @@ None.
 - A number is a serial that counts up, and a check digit. It holds no date or place, since those can be corrected.
 - Requests are the same if they mean the same. The tag, the sender's address, spacing, the case of a code or a parent, and leading zeros in a form's number, a revision or an order don't count. Nor does the revision after SAME's number, once that merge has been made. The same decision from another registrar is `stale`.
 - A registrar can decide any form, and not only a held one, so a mistake can be reversed. A form that's made NEW again gets its old number back.
-- An issued form stays issued after a correction, unless it then resembles a form that isn't merged with it. That's so even if a registrar has told the two apart before.
+- A correction holds an issued form that then resembles an issued or held one, even if a registrar has told the two apart before.
 - While a corrected form is held, those that are merged with it keep its number.
 - Correcting a held, merged or rejected form leaves it held. A HELD reply never has a number.
-- Later forms are compared with a form's latest details, whether it's issued, held or merged.
+- Later forms are compared with a form's latest details, whatever its standing.
+- Rejections in older data count too, but no form changes its standing when the data is opened.
 - A form can't give one reference for both parents.
 - An office's quota never stops a retransmission or a registrar.
 - A full or failing disk gives `ERR try_again`. So does full memory, even to a registrar's decision, since the whole register is kept there.

@@ -49,7 +49,7 @@ A datagram is `TAG TOKEN REQUEST`, in at most 1,200 bytes, with spaces between t
 | `DECIDE office form revision REJECT` | a registrar | Turns it down |
 | `SHOW office form` | that office, or a registrar | Gives its standing and details |
 | `QUEUE [AFTER office form]` | a registrar | Lists the held forms |
-| `MATCHES office form [AFTER office form]` | a registrar | Lists the forms that it resembles, unless they were rejected, and those that are merged with it |
+| `MATCHES office form [AFTER office form]` | a registrar | Lists the forms that it resembles, even rejected ones, and those that are merged with it |
 
 DETAILS is `yyyy-mm-dd place mother father order`. An office or a place is a code of up to 32 letters, digits and hyphens. A parent is up to 32 letters and digits, or `-` if unknown. Their case doesn't matter, but write names in lower case in OFFICES and REGISTRARS. `form` is a whole number, and `order` is the child's position in its delivery, from 1 to 99. `revision` is the one in the form's latest reply. The one after SAME's number is that of the form which was issued the number, as MATCHES or SHOW gave it, and is 1 if it's left out.
 
@@ -77,9 +77,13 @@ A list is `LIST count END` or `LIST count MORE`, and then up to five forms, each
 | `has_duplicates` | Other forms are merged with this one, so it can't be rejected, merged or given another birth order until a registrar decides those again. MATCHES lists them |
 | `full` | The office's forms have 200,000 revisions in all, or the numbers have run out |
 
-A form is held if it has the birth order of another that wasn't rejected, and either
+A form is held if it has the birth order of another, even a rejected one, and either
 - they have a parent in common, and their dates are at most 180 days apart, or
 - they have the same date and place, and there's no mother or father on both to tell them apart.
+
+A correction doesn't hold an issued form on account of one that's merged with it, or of a rejected one that it resembled just before. So rejecting a stray second report doesn't hold up the true form's corrections.
+
+**Only a rejected form's latest details count.** If its office corrects it to other details, it goes back to a registrar, but what it said before holds up nothing.
 
 ## What's proved, and what's only tested
 The proofs take the store's word for how its tables behave and for what it has saved. They're about a register that began empty and that only this program has changed. They say nothing of a request that panics or runs out of time or memory.
@@ -87,10 +91,11 @@ The proofs take the store's word for how its tables behave and for what it has s
 **The register** (src/state.stet) is proved to keep these rules:
 - An accepted request is never forgotten, and applying it again succeeds and changes nothing. A refused one changes nothing either.
 - A request is accepted unless one of the errors from `future_date` to `full` applies, and then it's refused for that reason.
-- A new form or a correction is saved as it was sent. It's held if it resembles another form by the rule above, leaving out those that are merged with it. The search for such forms misses none.
+- A new form or a correction is saved as it was sent. It's held if it resembles another form by the rule above, leaving out, for a correction, those that are merged with it and the rejected ones that it resembled just before. The search for such forms misses none.
 - Otherwise a new form is issued the next number. A corrected form keeps its number and stays issued, unless it wasn't issued, or others are merged with it and the correction changes its date or a parent, or its place if it names no parent. Then it's held.
 - A decision gives the form the standing and the number that the registrar asked for, and leaves its details alone. A merge is made only if both forms are at the revisions that the registrar gave.
 - Only a DECIDE merges a form or takes it out of review, and no request changes a form other than the one that it names.
+- No request of an office's leaves a form with a number while it resembles a rejected one, unless it had that number and resembled that form just before.
 - Twins never resemble each other. Forms with different birth orders never share a number, and two forms share one only if one of them was merged.
 - If a form shares its number with another, an office can't change its date, parents or birth order without putting it under review.
 - A number never moves to another form, and a form never gets a second number of its own. The store also checks this at run time, on every change, and that no request is forgotten.
@@ -104,7 +109,7 @@ The proofs take the store's word for how its tables behave and for what it has s
 **Who may do what** is proved too, once the token's owner has been found:
 - A well-formed request that its sender may not make gets `ERR denied`, without a look at the register. An office changes only its own forms, and a decision is saved in the name of the registrar who sent it.
 - An office's SHOW is answered from its own form alone.
-- Filing or correcting a form tells an office at most three things about other forms (src/privacy.stet): whether any resembles this one, whether any is merged with it, and, if it's issued a new number, how many were issued before. It isn't told which forms, whose they are or how many, though a form that a registrar has merged shows the number that it was given. That's for one request, and several can add up to more (NOTES.md). It also leaves out how long a reply takes, and `ERR try_again`.
+- Filing or correcting a form tells an office at most three things about other forms (src/privacy.stet): whether any resembles this one so as to hold it, whether any is merged with it, and, if it's issued a new number, how many were issued before. It isn't told which forms, whose they are or how many, though a form that a registrar has merged shows the number that it was given. That's for one request, and several can add up to more (NOTES.md). It also leaves out how long a reply takes, and `ERR try_again`.
 
 **These are only tested:**
 - Finding a token's owner, and refusing to start with bad tokens.
@@ -112,4 +117,5 @@ The proofs take the store's word for how its tables behave and for what it has s
 - That a refusal gets from the register to its reply unchanged, that a reply is sent at all, and which day it is in Bangladesh.
 - The whole server against a slow model. Random requests from offices, registrars and a stranger are sent as datagrams, across a power cut, and every reply has to be the model's. Another test has an office pry at registers that differ only in what it may not learn.
 - That replies stay true through crashes, power cuts, a bad disk and requests that arrive together. These are simulated, and test/run.py kills the built server amid lost and repeated datagrams.
+- That data from an earlier build opens with each form's standing as it was, that its requests are still answered, and that its rejections count (test/old_data.py).
 - That `DATA_THERE=1` stops a desk whose data is missing. test/lost_data.py also removes or empties each of its files in turn. Nothing notices an old copy of the data that's put in its place, or a journal that loses its end between a crash and the next start.

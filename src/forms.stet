@@ -28,6 +28,16 @@ pub fn Form.number(self) -> Serial? {
   }
 }
 
+// Returns whether a registrar's decision on the other form leaves it no reason to hold up this
+// one's corrections.
+fn Form.is_settled_with(self, other: Form) -> Bool {
+  match other.standing {
+    :duplicate(serial) => serial == @serial
+    :rejected => resembles(@birth, other.birth)
+    :issued | :held => false
+  }
+}
+
 // Every form in a range that a `Search` walks resembles the birth that it's looking for. So a
 // search stays quick even if thousands of births share a date and a place.
 pub data FormIndexes {
@@ -43,7 +53,6 @@ fn order_and_day(birth: Birth) -> Int { birth.order * 10_000_000 + birth.date.da
 
 pub FormIndexes is store.Indexes<FormId, Form> {
   fn add_keys(edit self, id: FormId, form: Form) {
-    if form.standing is :rejected { return }
     if form.standing is :held { @held.add(id) }
     if form.standing is :duplicate(serial) { @original.add(serial) }
 
@@ -60,15 +69,15 @@ pub type Forms = store.Table<FormId, Form, store.InMemory, FormIndexes>
 pub data Search {
   id: FormId,
   birth: Birth,
-  skip_merged_into: Serial?,
-  after: FormId? = none,  // Only later forms are wanted.
+  correcting: Form? = none,  // the form as it stands, if these details are to replace its own
+  after: FormId? = none,     // Only later forms are wanted.
   limit: Int,
   any_will_do: Bool = false,  // It needn't find the first `limit` in order, so it can stop sooner.
 }
 
 fn Search.suspects(self, id: FormId, other: Form) -> Bool {
-  is_merged = other.standing is :duplicate(serial) and serial == @skip_merged_into
-  id != @id and other.standing is not :rejected and not is_merged and resembles(@birth, other.birth)
+  is_settled = @correcting is some(form) and form.is_settled_with(other)
+  id != @id and not is_settled and resembles(@birth, other.birth)
 }
 
 spec fn Search.is_suspect(self, forms: Forms, id: FormId) -> Bool {
@@ -136,7 +145,6 @@ type ParentWalk = store.Iter<FormId, Form, store.InMemory, store.ByIndex<(Text, 
 fn walk_children(forms: Forms, parent: Parent, first: Int, last: Int) -> ParentWalk {
   claim every id: FormId {
     if forms.row(id) is some(form)
-        and form.standing is not :rejected
         and form.birth.has_parent(parent)
         and first <= order_and_day(form.birth) <= last {
       result.rows_left().get(id) is not none
@@ -153,9 +161,7 @@ fn walk_children(forms: Forms, parent: Parent, first: Int, last: Int) -> ParentW
   }
 
   prove every id: FormId {
-    if forms.row(id) is some(form)
-        and form.standing is not :rejected
-        and form.birth.has_parent(parent) {
+    if forms.row(id) is some(form) and form.birth.has_parent(parent) {
       forms.rows_with(it => it.parent, (parent, order_and_day(form.birth))).get(id) is not none
     }
   }

@@ -658,6 +658,7 @@ test "an office learns that a birth was reported, but not by whom, how often or 
     [filed, again],
     [filed, again, ("nasrin", "DECIDE savar 18 1 SAME {first}")],
     [filed, again, ("nasrin", "DECIDE savar 17 1 REJECT")],
+    [filed, ("nasrin", "DECIDE savar 17 1 REJECT")],
   )
   told = told_to_teknaf([filed])
   expect told.has("ISSUED teknaf 17 1 {second}") and told.has("HELD teknaf 18 1")

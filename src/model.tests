@@ -55,16 +55,14 @@ fn Row.is_duplicate_of(self, other: Row) -> Bool {
   other.serial is some(serial) and @standing == :duplicate(serial)
 }
 
-fn Model.suspects(self, row: Row) -> List<FormId> {
-  others = @rows.filter(
-    other => other.id != row.id and other.standing != :rejected and not other.is_duplicate_of(row)
-  )
-  others.filter(other => may_be_one_birth(row.birth, other.birth)).map(other => other.id)
+fn Model.suspects(self, row: Row) -> List<Row> {
+  others = @rows.filter(other => other.id != row.id and not other.is_duplicate_of(row))
+  others.filter(other => may_be_one_birth(row.birth, other.birth))
 }
 
 fn Model.matches(self, row: Row) -> List<FormId> {
-  merged = @rows.filter(other => other.is_duplicate_of(row)).map(other => other.id)
-  (@suspects(row) + merged).sorted()
+  merged = @rows.filter(other => other.is_duplicate_of(row))
+  (@suspects(row) + merged).map(other => other.id).sorted()
 }
 
 fn Model.held(self) -> List<FormId> {
@@ -96,12 +94,10 @@ fn Model.outcome(self, change: Change) -> Row fails Refusal {
     :correct(birth) => {
       if has_duplicates and birth.order != row.birth.order { fail :has_duplicates }
       merges_stand = not has_duplicates or identity(row.birth) == identity(birth)
+      resembled = @suspects(row)
       row.birth = birth
-      if row.standing == :issued and merges_stand and @suspects(row).is_empty() {
-        :issued
-      } else {
-        :held
-      }
+      is_clear = @suspects(row).all(other => other.standing == :rejected and resembled.has(other))
+      if row.standing == :issued and merges_stand and is_clear { :issued } else { :held }
     }
     :decide(_, :new) => :issued
     :decide(_, :reject) => if has_duplicates { fail :has_duplicates } else { :rejected }

@@ -49,10 +49,11 @@ spec fn agree_on_disclosed(a: State, b: State, change: Change) -> Bool {
       is_held == b.has_lookalike(id, birth, none)
         and (is_held or a.next_serial() == b.next_serial())
     }
-    // Whether any is merged with a corrected one, and if that's issued, whether any resembles it.
+    // Whether any is merged with a corrected one, and if that's issued, whether any resembles it,
+    // apart from those and the rejected ones that it resembled already.
     (:correct(birth), some(form)) => a.is_merged_into(form) == b.is_merged_into(form)
       and if form.standing is :issued {
-        a.has_lookalike(id, birth, form.serial) == b.has_lookalike(id, birth, form.serial)
+        a.has_lookalike(id, birth, form) == b.has_lookalike(id, birth, form)
       }
     (:register(_), some(_)) | (:correct(_), none) => true
     (:decide(_, _), _) => false  // No office can send this.

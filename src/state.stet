@@ -130,7 +130,7 @@ pub fn State.held(self, after: FormId?, limit: Size) -> List<FormId> {
 // The same for the forms that this one may duplicate, and those that are merged with it.
 pub fn State.matches(self, id: FormId, after: FormId?, limit: Size) -> List<FormId> fails Refusal {
   form = @form(id)
-  var found = Search { id, birth: form.birth, skip_merged_into: none, after, limit }.run(@forms)
+  var found = Search { id, birth: form.birth, after, limit }.run(@forms)
   if form.serial is some(serial) {
     found += @forms.all_with_key(it => it.original, serial).after(after).limit(limit).keys()
   }
@@ -194,7 +194,7 @@ pub fn State.apply(edit self, change: Change, today: time.Date, quota: Int = off
       and result.birth == birth
       and result.serial == form.serial
       and if form.standing is not :issued
-          or (old self).has_lookalike(change.id, birth, form.serial)
+          or (old self).has_lookalike(change.id, birth, form)
           or ((old self).is_merged_into(form) and casts_doubt_on_merges(form.birth, birth)) {
             result.standing is :held
           } else {
@@ -298,7 +298,7 @@ fn State.form_at(self, id: FormId, revision: Revision) -> Form fails Refusal {
 fn State.register(edit self, id: FormId, birth: Birth) -> Form fails Refusal {
   if @forms.has(id) { fail :form_in_use }
   held = Form { birth, standing: :held, serial: none, revision: 0 }
-  if @is_suspected(id, held) { held } else { @issue(id, held) }
+  if @is_suspected(id, birth, none) { held } else { @issue(id, held) }
 }
 
 // A correction can put a form under review, but never takes it out.
@@ -309,7 +309,7 @@ fn State.correct(self, id: FormId, form: Form, birth: Birth) -> Form fails Refus
 
   // If it may now describe another child, its duplicates have been merged with that child.
   doubts_merge = has_duplicates and not is_same_child(form.birth, birth)
-  if doubts_merge or form.standing is not :issued or @is_suspected(id, corrected) {
+  if doubts_merge or form.standing is not :issued or @is_suspected(id, birth, form) {
     return Form { ..corrected, standing: :held }
   }
 
@@ -341,17 +341,10 @@ fn State.decide(
   }
 }
 
-fn State.is_suspected(self, id: FormId, form: Form) -> Bool {
-  claim result == @has_lookalike(id, form.birth, form.serial)
+fn State.is_suspected(self, id: FormId, birth: Birth, correcting: Form?) -> Bool {
+  claim result == @has_lookalike(id, birth, correcting)
 
-  search = Search {
-    id,
-    birth: form.birth,
-    skip_merged_into: form.serial,
-    limit: 1,
-    any_will_do: true,
-  }
-
+  search = Search { id, birth, correcting, limit: 1, any_will_do: true }
   not search.run(@forms).is_empty()
 }
 

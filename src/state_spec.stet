@@ -2,14 +2,14 @@
 // themselves, so a slip in an index or a search can't change a claim along with the code.
 part of state
 
-// Whether another form resembles this birth, and has been neither rejected nor merged into
-// `serial`.
-spec fn State.has_lookalike(self, id: FormId, birth: Birth, serial: Serial?) -> Bool {
+// Whether another form resembles this birth. For a correction, `was` is the form just before it,
+// and that leaves out the forms that are merged with it, and the rejected ones that it resembled.
+spec fn State.has_lookalike(self, id: FormId, birth: Birth, was: Form?) -> Bool {
   any other: FormId {
     other != id
       and @forms.row(other) is some(form)
-      and form.standing is not :rejected
-      and not (form.standing is :duplicate(given) and given == serial)
+      and not (form.standing is :duplicate(given) and given == was?.serial)
+      and not (form.standing is :rejected and was is some(own) and resembles(own.birth, form.birth))
       and resembles(birth, form.birth)
   }
 }
