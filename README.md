@@ -114,6 +114,7 @@ The proofs take the store's word for how its tables behave and for what it has s
 **These are only tested:**
 - Finding a token's owner, and refusing to start with bad tokens.
 - What QUEUE and MATCHES list, how they're paged, that a page is quick however long the list is, that a registrar may ask for them, the wording of a form's details, and which part a `bad_` error names.
+- That correcting a date or a place is quick, even if thousands of copies of the form were rejected. A correction that changes a parent may visit each of them, as any correction visits each form that's merged with its own, and other requests wait meanwhile.
 - That a refusal gets from the register to its reply unchanged, that a reply is sent at all, and which day it is in Bangladesh.
 - The whole server against a slow model. Random requests from offices, registrars and a stranger are sent as datagrams, across a power cut, and every reply has to be the model's. Another test has an office pry at registers that differ only in what it may not learn.
 - That replies stay true through crashes, power cuts, a bad disk and requests that arrive together. These are simulated, and test/run.py kills the built server amid lost and repeated datagrams.

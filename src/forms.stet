@@ -41,25 +41,28 @@ fn Form.is_settled_with(self, other: Form) -> Bool {
 // Every form in a range that a `Search` walks resembles the birth that it's looking for. So a
 // search stays quick even if thousands of births share a date and a place.
 pub data FormIndexes {
-  parent: store.Index<(Text, Int)>,            // a parent, and `order_and_day`
-  place: store.Index<(Text, Int, Int, Text)>,  // the place, birth order, day and parents named
-  held: store.Index<FormId>,                   // the forms that are waiting for a registrar
-  original: store.Index<Serial>,               // the number that a duplicate was given
+  parent: store.Index<(Text, Int)>,       // a parent, and the form's slot
+  place: store.Index<(Text, Int, Text)>,  // the place, the slot and the parents named
+  held: store.Index<FormId>,              // the forms that are waiting for a registrar
+  original: store.Index<Serial>,          // the number that a duplicate was given
 }
 
-// Sorts by birth order, and then by day. It's one number because the prover can follow a range of
-// keys that have two parts, and not three.
-fn order_and_day(birth: Birth) -> Int { birth.order * 10_000_000 + birth.date.day_number() }
+// Sorts the rejected forms apart from the rest, then by birth order, and then by day. It's one
+// number because the prover can follow a range of keys that have two parts, and not three.
+fn slot_for(birth: Birth, is_rejected: Bool) -> Int {
+  (if is_rejected { -birth.order } else { birth.order }) * 10_000_000 + birth.date.day_number()
+}
+
+fn Form.slot(self) -> Int { slot_for(@birth, @standing is :rejected) }
 
 pub FormIndexes is store.Indexes<FormId, Form> {
   fn add_keys(edit self, id: FormId, form: Form) {
     if form.standing is :held { @held.add(id) }
     if form.standing is :duplicate(serial) { @original.add(serial) }
 
-    Birth { date, place, mother, father, order } = form.birth
-    if mother is some(parent) { @parent.add((parent, order_and_day(form.birth))) }
-    if father is some(parent) { @parent.add((parent, order_and_day(form.birth))) }
-    @place.add((place, order, date.day_number(), form.birth.named().name))
+    if form.birth.mother is some(parent) { @parent.add((parent, form.slot())) }
+    if form.birth.father is some(parent) { @parent.add((parent, form.slot())) }
+    @place.add((form.birth.place, form.slot(), form.birth.named().name))
   }
 }
 
@@ -100,20 +103,32 @@ pub fn Search.run(self, forms: Forms) -> List<FormId> {
     if @wants(forms, other) { result.has(other) or result.size >= @limit }
   }
 
-  at = order_and_day(@birth)
+  @around(forms, is_rejected: false) + @around(forms, is_rejected: true)
+}
+
+// Searches either the rejected forms, or the rest.
+fn Search.around(self, forms: Forms, is_rejected: Bool) -> List<FormId> {
+  claim every other in result { @is_suspect(forms, other) }
+  claim every other: FormId {
+    if @wants(forms, other) and (forms.row(other)?.standing == :rejected) == is_rejected {
+      result.has(other) or result.size >= @limit
+    }
+  }
+
+  at = slot_for(@birth, is_rejected)
   (first, last) = (at - max_days_apart, at + max_days_apart)
   var found = List<FormId>()
   if @birth.mother is some(parent) { found += @by_parent(forms, parent, first, last) }
   if @birth.father is some(parent) { found += @by_parent(forms, parent, first, last) }
   for named in Named.all {
-    if @birth.named().leaves_room_for(named) { found += @by_place(forms, named) }
+    if @birth.named().leaves_room_for(named) { found += @by_place(forms, at, named) }
   }
 
   found
 }
 
-// Only one day's forms are in the order of their ids, so this halves the range of `order_and_day`
-// until it has each day on which the parent has any.
+// Only one day's forms are in the order of their ids, so this halves the range of slots until it has
+// each day on which the parent has any.
 fn Search.by_parent(self, forms: Forms, parent: Parent, first: Int, last: Int) -> List<FormId> {
   proved require first <= last
 
@@ -124,6 +139,12 @@ fn Search.by_parent(self, forms: Forms, parent: Parent, first: Int, last: Int) -
     if @wants(forms, other) and is_child(forms, other, parent, first, last) {
       result.has(other) or result.size >= @limit
     }
+  }
+
+  // A form that's being corrected already resembles this parent's rejected forms near its own date.
+  if @correcting is some(form) and form.birth.has_parent(parent) {
+    at = slot_for(form.birth, is_rejected: true)
+    if at - max_days_apart <= first and last <= at + max_days_apart { return [] }
   }
 
   if walk_children(forms, parent, first, last).limit(1).keys().is_empty() { return [] }
@@ -141,12 +162,12 @@ fn Search.by_parent(self, forms: Forms, parent: Parent, first: Int, last: Int) -
 
 type ParentWalk = store.Iter<FormId, Form, store.InMemory, store.ByIndex<(Text, Int)>>
 
-// Walks the forms that name this parent, and whose `order_and_day` is from `first` to `last`.
+// Walks the forms that name this parent, and whose slot is from `first` to `last`.
 fn walk_children(forms: Forms, parent: Parent, first: Int, last: Int) -> ParentWalk {
   claim every id: FormId {
     if forms.row(id) is some(form)
         and form.birth.has_parent(parent)
-        and first <= order_and_day(form.birth) <= last {
+        and first <= form.slot() <= last {
       result.rows_left().get(id) is not none
     }
   }
@@ -162,23 +183,30 @@ fn walk_children(forms: Forms, parent: Parent, first: Int, last: Int) -> ParentW
 
   prove every id: FormId {
     if forms.row(id) is some(form) and form.birth.has_parent(parent) {
-      forms.rows_with(it => it.parent, (parent, order_and_day(form.birth))).get(id) is not none
+      forms.rows_with(it => it.parent, (parent, form.slot())).get(id) is not none
     }
   }
 
   walk
 }
 
-fn Search.by_place(self, forms: Forms, named: Named) -> List<FormId> {
+fn Search.by_place(self, forms: Forms, slot: Int, named: Named) -> List<FormId> {
   claim every other in result { @is_suspect(forms, other) }
   claim every other: FormId {
-    if @wants(forms, other) and is_beside(forms, other, @birth, named) {
+    if @wants(forms, other) and is_beside(forms, other, @birth.place, slot, named) {
       result.has(other) or result.size >= @limit
     }
   }
 
-  key = (@birth.place, @birth.order, @birth.date.day_number(), named.name)
-  @among(forms.all_with_key(it => it.place, key))
+  // And it resembles the rejected forms that a search by its own date and place would find.
+  if @correcting is some(form)
+      and form.birth.place == @birth.place
+      and slot_for(form.birth, is_rejected: true) == slot
+      and form.birth.named().leaves_room_for(named) {
+    return []
+  }
+
+  @among(forms.all_with_key(it => it.place, (@birth.place, slot, named.name)))
 }
 
 type KeyWalk = store.Iter<FormId, Form, store.InMemory, store.ByIndex<FormId>>
@@ -212,17 +240,15 @@ fn Search.among(self, take walk: KeyWalk) -> List<FormId> {
   found
 }
 
-// Whether the form names this parent, and its `order_and_day` is from `first` to `last`.
+// Whether the form names this parent, and its slot is from `first` to `last`.
 spec fn is_child(forms: Forms, id: FormId, parent: Parent, first: Int, last: Int) -> Bool {
-  forms.row(id) is some(form)
-    and form.birth.has_parent(parent)
-    and first <= order_and_day(form.birth) <= last
+  forms.row(id) is some(form) and form.birth.has_parent(parent) and first <= form.slot() <= last
 }
 
-// Whether the form has this birth's date and place, and names just these parents.
-spec fn is_beside(forms: Forms, id: FormId, birth: Birth, named: Named) -> Bool {
+// Whether the form has this place and slot, and names just these parents.
+spec fn is_beside(forms: Forms, id: FormId, place: Code, slot: Int, named: Named) -> Bool {
   forms.row(id) is some(form)
-    and form.birth.date == birth.date
-    and form.birth.place == birth.place
+    and form.birth.place == place
+    and form.slot() == slot
     and form.birth.named() == named
 }

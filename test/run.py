@@ -13,6 +13,7 @@ import time
 FORMS = int(sys.argv[1]) if len(sys.argv) > 1 else 10_000
 PORT = int(os.environ["PORT"])
 IN_FLIGHT = 64
+OFFICES = ["savar", "teknaf", "khulna", "bhola"]
 
 
 def token(name):
@@ -24,7 +25,7 @@ def launch(port):
         [os.environ["PROGRAM"], "--listen", f"127.0.0.1:{port}", "--data", "data"],
         env={
             **os.environ,
-            "OFFICES": ",".join(f"{name}:{token(name)}" for name in ["savar", "teknaf", "khulna"]),
+            "OFFICES": ",".join(f"{name}:{token(name)}" for name in OFFICES),
             "REGISTRARS": f"nasrin:{token('nasrin')}",
         },
         stdout=subprocess.PIPE,
@@ -82,6 +83,24 @@ def seconds_for(request):
     return min(times)
 
 
+def seconds_to_correct(forms):
+    """The same for corrections that take each of Savar's forms back and forth between two births.
+
+    The forms take turns, so that a busy disk slows them all alike.
+    """
+    times = {form: [] for form in forms}
+    with socket.socket(socket.AF_INET, socket.SOCK_DGRAM) as link:
+        link.settimeout(30)
+        for revision in range(1, 51):
+            for form, births in forms.items():
+                request = f"CORRECT savar {form} {revision} {births[revision % 2]}"
+                began = time.monotonic()
+                link.sendto(f"t {token('savar')} {request}".encode(), ("127.0.0.1", PORT))
+                assert link.recv(1200).startswith(b"t ISSUED "), request
+                times[form].append(time.monotonic() - began)
+    return [min(each) for each in times.values()]
+
+
 def reports(office):
     """Pairs of twins, who all share a date and a place, as is hardest for the search."""
     return [
@@ -120,6 +139,13 @@ try:
     number = ask("khulna", crowd)[1].split()[4]
     ask("nasrin", [f"DECIDE khulna {i} 1 SAME {number}" for i in range(3, FORMS, 2)])
 
+    # Savar files three births, and Bhola's many stray reports of the first two are all rejected.
+    births = ["2022-01-01 bhola m7 f7 1", "2022-01-01 hatiya m8 f8 1", "2022-01-01 bhola m9 f9 1"]
+    ask("savar", [f"REGISTER savar {FORMS + i} {birth}" for i, birth in enumerate(births)])
+    strays = [births[0], "2022-01-01 hatiya - - 1"]
+    ask("bhola", [f"REGISTER bhola {i} {strays[i % 2]}" for i in range(FORMS)])
+    ask("nasrin", [f"DECIDE bhola {i} 1 REJECT" for i in range(FORMS)])
+
     # Other requests wait while a page is put together, so none may visit the whole of a long list.
     allowed = 20 * seconds_for("QUEUE")
     for request, middle in [
@@ -127,9 +153,21 @@ try:
         (f"MATCHES teknaf {FORMS - 1}", "savar"),  # by place
         ("MATCHES khulna 0", "khulna"),  # by parent
         ("MATCHES khulna 1", "khulna"),  # by merge
+        (f"MATCHES savar {FORMS}", "bhola"),  # rejected, by parent
+        (f"MATCHES savar {FORMS + 1}", "bhola"),  # rejected, by place
     ]:
         for page in [request, f"{request} AFTER {middle} {FORMS // 2}"]:
             assert seconds_for(page) < allowed, f"{page} is slow"
+
+    # Nor may a correction visit all the strays that it goes on resembling in the same way.
+    by_parent, by_place, alone = seconds_to_correct(
+        {
+            FORMS: [births[0], "2022-01-02 dhaka m7 f7 1"],
+            FORMS + 1: [births[1], "2022-01-01 hatiya m8 f6 1"],
+            FORMS + 2: [births[2], "2022-01-02 dhaka m9 f9 1"],
+        }
+    )
+    assert max(by_parent, by_place) < 2 * alone + 0.001, "a correction is slow"
 
     server.terminate()
     assert server.wait(30) == 0, "the server didn't stop cleanly"
