@@ -127,8 +127,8 @@ fn Search.around(self, forms: Forms, is_rejected: Bool) -> List<FormId> {
   found
 }
 
-// Only one day's forms are in the order of their ids, so this halves the range of slots until it has
-// each day on which the parent has any.
+// Only one day's forms are in the order of their ids, so this halves the range of slots until it
+// has each day on which the parent has any.
 fn Search.by_parent(self, forms: Forms, parent: Parent, first: Int, last: Int) -> List<FormId> {
   proved require first <= last
 

@@ -250,6 +250,31 @@ test "a birth can't be later than today in Bangladesh" {
   })
 }
 
+test "a birth can't be earlier than 1900" {
+  with_server(() => {
+    for date in ["0027-01-03", "1899-12-31"] {
+      expect send("savar", "REGISTER savar 1 {date} savar m1 f1 1") == "ERR old_date"
+    }
+
+    earliest = "1900-01-01 savar m1 f1 1"
+    expect send("savar", "REGISTER savar 1 {earliest}") == "ISSUED savar 1 1 {first}"
+    expect send("savar", "CORRECT savar 1 1 1899-12-31 savar m1 f1 1") == "ERR old_date"
+    expect send("savar", "SHOW savar 1") == "ISSUED savar 1 1 {first} {earliest}"
+  })
+}
+
+test "an old date ranks among the errors as a future one does" {
+  with_server(() => {
+    (date, error) = each(("0027-01-03", "ERR old_date"), ("9027-01-03", "ERR future_date"))
+    expect send("savar", "REGISTER savar 1 {rina}") == "ISSUED savar 1 1 {first}"
+    for request in ["REGISTER savar 1", "CORRECT savar 1 7", "CORRECT savar 2 1"] {
+      expect send("savar", "{request} {date} savar m1 f1 1") == error
+      expect send("teknaf", "{request} {date} savar m1 f1 1") == "ERR denied"
+      expect send("savar", "{request} {date} savar m1 f1 0") == "ERR bad_order"
+    }
+  })
+}
+
 // ## Reviews
 
 // Savar's form 17 has the first number, and Teknaf's form 5 is held as a second report of it.

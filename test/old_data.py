@@ -59,6 +59,14 @@ try:
         expect(caller, request, standing)
     expect("nasrin", "QUEUE", "LIST 0 END")
 
+    # A form with an impossible year can be shown, decided, and corrected to a good date only.
+    expect("savar", "SHOW savar 1", "ISSUED savar 1 1 10000000016 0027-01-03 savar m5 f5 1")
+    expect("savar", "CORRECT savar 1 1 0027-01-03 dhaka m5 f5 1", "ERR old_date")
+    expect("savar", "CORRECT savar 1 1 2027-01-03 savar m5 f5 1", "ISSUED savar 1 2 10000000016")
+    expect("savar", ACCEPTED[0][1], "ISSUED savar 1 2 10000000016")
+    expect("nasrin", "DECIDE teknaf 3 2 REJECT", "REJECTED teknaf 3 3")
+    expect("nasrin", "DECIDE teknaf 3 3 NEW", "ISSUED teknaf 3 4 10000000050")
+
     # Its rejections count.
     expect("savar", f"REGISTER savar 3 {RINA}", "HELD savar 3 1")
     expect("nasrin", "MATCHES teknaf 2", f"LIST 1 END\nREJECTED teknaf 1 2 {KARIM}")
