@@ -172,6 +172,11 @@ pub fn State.apply(edit self, change: Change, today: time.Date, quota: Int = off
   claim if fails { identical(self, old self) }
   claim @forms.differs_only_at(old @forms, change.id)
 
+  // No request gives a form a date that's impossible for a birth.
+  claim if succeeds and was?.birth.date != result.birth.date {
+    result.birth.date.year >= 1900 and result.birth.date <= today
+  }
+
   // Only a registrar merges a form, or lets it out of review.
   claim if succeeds and change.action is not :decide(_, _) and result != was {
     result.standing is :held
