@@ -4,7 +4,7 @@
 - **Should a correction be held if it brings an issued form closer to a rejected one that it already resembled?** It isn't, so that a stray report can't hold up the true form. But say an office has an issued form that only just resembles a later report, and a registrar rejects the report. The office can then correct the issued form to the report's very details, and it keeps its number. The desk can't tell that from mending the true form, so a registrar who doubts both should reject both.
 
 ## Rules that must always hold
-1. Sending an accepted request again never creates another number or changes anything, however late it arrives, and even after a restart.
+1. An accepted request is answered when it's sent again, and never creates another number or changes anything. That's so however late it arrives, even after a restart or a change to the rules.
 2. What the desk has told an office is never lost in a crash.
 3. Twins with different birth orders never share a number.
 4. A suspected duplicate gets no number until a registrar decides, and only a registrar can merge it. No office can make a shared number another child's.
@@ -17,7 +17,7 @@
 
 ## Other rules
 - Birth order is the order within one delivery, so a single child is 1. A second report with the wrong order gets a number of its own. A registrar can reject it, but can't merge it until its office has corrected the order.
-- README.md's rule for a suspected duplicate, with its 180 days, applies within one office too. A second report that it misses gets a number, as when the year is wrong, or the only parent's reference is mistyped or has lost a leading zero.
+- README.md's rule for a suspected duplicate, with its 180 days, applies within one office too. A second report that it misses gets a number, as when the year is wrong but possible, or the only parent's reference is mistyped or has lost a leading zero.
 - A refusal isn't remembered, so a late copy of a refused request is accepted if the reason has gone, as when a CORRECT overtakes its REGISTER. It's still made only once.
 - An office may learn what HELD and a new number tell it. With a made-up form it can find out whether a parent has a child on record near a date, and with about nine the exact day. It can then correct those forms, and no request shows a registrar what they said before. Only its quota limits this.
 - A number is a serial that counts up, and a check digit. It holds no date or place, since those can be corrected.
@@ -28,6 +28,7 @@
 - Correcting a held, merged or rejected form leaves it held. A HELD reply never has a number.
 - Later forms are compared with a form's latest details, whatever its standing.
 - Rejections in older data count too, but no form changes its standing when the data is opened.
+- `old_date` ranks among the errors as `future_date` does. A form that's already on file with such a date can still be resent, shown, decided, and corrected to a good date.
 - A form can't give one reference for both parents.
 - An office's quota never stops a retransmission or a registrar.
 - A full or failing disk gives `ERR try_again`. So does full memory, even to a registrar's decision, since the whole register is kept there.

@@ -69,6 +69,7 @@ A list is `LIST count END` or `LIST count MORE`, and then up to five forms, each
 | `denied` | The token is unknown, or its owner may not do that |
 | `bad_request`, `bad_date`, `bad_number`, … | That part is malformed, or the check digit is wrong |
 | `future_date` | The birth is later than today in Bangladesh |
+| `old_date` | The birth is earlier than 1900-01-01 |
 | `form_in_use` | That form was filed with other details |
 | `no_such_form` | It was never filed |
 | `stale` | The form, or the one that it's to be merged with, isn't at that revision, so look at it again |
@@ -91,6 +92,7 @@ The proofs take the store's word for how its tables behave and for what it has s
 **The register** (src/state.stet) is proved to keep these rules:
 - An accepted request is never forgotten, and applying it again succeeds and changes nothing. A refused one changes nothing either.
 - A request is accepted unless one of the errors from `future_date` to `full` applies, and then it's refused for that reason.
+- No request gives a form a date before 1900, or after the day that the register is told it is.
 - A new form or a correction is saved as it was sent. It's held if it resembles another form by the rule above, leaving out, for a correction, those that are merged with it and the rejected ones that it resembled just before. The search for such forms misses none.
 - Otherwise a new form is issued the next number. A corrected form keeps its number and stays issued, unless it wasn't issued, or others are merged with it and the correction changes its date or a parent, or its place if it names no parent. Then it's held.
 - A decision gives the form the standing and the number that the registrar asked for, and leaves its details alone. A merge is made only if both forms are at the revisions that the registrar gave.

@@ -14,6 +14,7 @@ pub type Details { day: Four, place: Two, mother: Four, father: Four, is_second:
 pub type Step =
   | register(Two, Four, Details)
   | correct(Four, Details, is_stale: Bool)
+  | misdate(Four, Details, is_filing: Bool)  // The date is the last one that's too old.
   | new(Four)
   | same(Four, serial: Four, lag: Four)  // With a lag of 3, the registrar saw an earlier revision.
   | reject(Four)
@@ -77,6 +78,10 @@ fn Model.row(self, id: FormId) -> Row fails Refusal {
 
 // Returns the form as the change leaves it.
 fn Model.outcome(self, change: Change) -> Row fails Refusal {
+  if change.action is :register(birth) | :correct(birth) and birth.date.year < 1900 {
+    fail :old_date
+  }
+
   is_filing = change.action is :register(_)
   var row = if change.action is :register(birth) {
     Row { id: change.id, birth }
@@ -141,6 +146,14 @@ fn Model.change_for(self, step: Step) -> Change? {
     :correct(at, details, is_stale) => {
       change = @change_to(at, :correct(details.birth()))
       if is_stale { Change { ..change, revision: change.revision - 1 } } else { change }
+    }
+    :misdate(at, details, is_filing) => {
+      birth = Birth { ..details.birth(), date: time.Date { year: 1899, month: 12, day: 31 } }
+      if is_filing {
+        Change { id: (offices[0], at), revision: 0, action: :register(birth) }
+      } else {
+        @change_to(at, :correct(birth))
+      }
     }
     :new(at) => @change_to(at, :decide("nasrin", :new))
     :same(at, nth, lag) => {

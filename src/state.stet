@@ -12,6 +12,9 @@ import ./number { Serial }
 // store.
 const office_quota = 200_000
 
+// An earlier date is a slip. Older data may have one, so a Birth can still hold it.
+const earliest_birth_date = time.Date { year: 1900, month: 1, day: 1 }
+
 pub type Decision =
   | new           // It's a birth of its own.
   | same(Serial)  // It's another report of the birth that has this number.
@@ -54,6 +57,7 @@ pub type Refusal =
   | other_order
   | has_duplicates
   | future_date
+  | old_date
   | full
 
 pub State is saved_state.Stored {
@@ -272,9 +276,10 @@ pub fn State.apply(edit self, change: Change, today: time.Date, quota: Int = off
   Change { id, revision, action, original_revision } = change
   if @history.get((id.0, id.1, revision)) == action { return @form(id) }
 
-  // These come second, so that a retransmission is answered even if the clock has been set back.
+  // These come second, so that a retransmission is answered even if it would now be refused.
   if action is :register(birth) | :correct(birth) {
     if birth.date > today { fail :future_date }
+    if birth.date < earliest_birth_date { fail :old_date }
     if @history.count_under(id.0) >= quota { fail :full }
   }
 

@@ -13,6 +13,13 @@ test "an office's quota doesn't stop its retransmissions, a registrar or another
   expect state.apply(filing("savar", 2), today, quota: 2) fails :full
   expect state.apply(correction, today, quota: 2) fails :full
 
+  misdated = Birth { ..rina, date: time.Date { year: 27, month: 1, day: 7 } }
+  expect state.apply(
+    Change { ..correction, action: :correct(misdated) },
+    today,
+    quota: 2,
+  ) fails :old_date
+
   decision = Change { ..correction, action: :decide("nasrin", :new) }
   expect state.apply(filing("savar", 0), today, quota: 2).standing == :issued
   expect state.apply(decision, today, quota: 2).standing == :issued

@@ -37,6 +37,7 @@ spec fn State.refusal(self, change: Change, today: time.Date, quota: Int) -> Ref
   id = change.id
   if change.action is :register(birth) | :correct(birth) {
     if birth.date > today { return :future_date }
+    if birth.date.year < 1900 { return :old_date }
     if @history.count_in(:under(id.0)) >= quota { return :full }
   }
 
