@@ -75,7 +75,7 @@ pub data Search {
   correcting: Form? = none,  // the form as it stands, if these details are to replace its own
   after: FormId? = none,     // Only later forms are wanted.
   limit: Int,
-  any_will_do: Bool = false,  // It needn't find the first `limit` in order, so it can stop sooner.
+  any_will_do: Bool = false,  // It needn't find the first ones in order, so it can stop at one.
 }
 
 fn Search.suspects(self, id: FormId, other: Form) -> Bool {
@@ -93,14 +93,23 @@ spec fn Search.wants(self, forms: Forms, id: FormId) -> Bool {
   @after is none and @is_suspect(forms, id)
 }
 
+// Whether a search that has found these may leave out others. A form that's found twice counts
+// once, so this asks that no list shorter than `limit` could hold them all.
+spec fn Search.has_enough(self, found: [FormId]) -> Bool {
+  if @any_will_do and found.size > 0 { return true }
+  every page: [FormId] {
+    if every id in found { page.has(id) } { page.size >= @limit }
+  }
+}
+
 // Returns suspects in no order, and some of them more than once. It takes the first `limit` for
 // each index key, so they include the first `limit` of all, unless any will do.
 pub fn Search.run(self, forms: Forms) -> List<FormId> {
   claim every other in result { @is_suspect(forms, other) }
 
-  // It misses none, unless it has found `limit` already.
+  // It misses none, unless it has found enough already.
   claim every other: FormId {
-    if @wants(forms, other) { result.has(other) or result.size >= @limit }
+    if @wants(forms, other) { result.has(other) or @has_enough(result) }
   }
 
   @around(forms, is_rejected: false) + @around(forms, is_rejected: true)
@@ -111,7 +120,7 @@ fn Search.around(self, forms: Forms, is_rejected: Bool) -> List<FormId> {
   claim every other in result { @is_suspect(forms, other) }
   claim every other: FormId {
     if @wants(forms, other) and (forms.row(other)?.standing == :rejected) == is_rejected {
-      result.has(other) or result.size >= @limit
+      result.has(other) or @has_enough(result)
     }
   }
 
@@ -137,7 +146,7 @@ fn Search.by_parent(self, forms: Forms, parent: Parent, first: Int, last: Int) -
   claim every other in result { @is_suspect(forms, other) }
   claim every other: FormId {
     if @wants(forms, other) and is_child(forms, other, parent, first, last) {
-      result.has(other) or result.size >= @limit
+      result.has(other) or @has_enough(result)
     }
   }
 
@@ -156,7 +165,7 @@ fn Search.by_parent(self, forms: Forms, parent: Parent, first: Int, last: Int) -
 
   // allow(deep-input): a range of 361 days is halved at most nine times
   earlier = @by_parent(forms, parent, first, middle)
-  if @any_will_do and earlier.size >= @limit { return earlier }
+  if @any_will_do and not earlier.is_empty() { return earlier }
   earlier + @by_parent(forms, parent, middle + 1, last)
 }
 
@@ -194,7 +203,7 @@ fn Search.by_place(self, forms: Forms, slot: Int, named: Named) -> List<FormId> 
   claim every other in result { @is_suspect(forms, other) }
   claim every other: FormId {
     if @wants(forms, other) and is_beside(forms, other, @birth.place, slot, named) {
-      result.has(other) or result.size >= @limit
+      result.has(other) or @has_enough(result)
     }
   }
 
@@ -220,13 +229,15 @@ fn Search.among(self, take walk: KeyWalk) -> List<FormId> {
   claim every id in result { rows.get(id) is some(form) and @suspects(id, form) }
   claim every id: FormId {
     if @after is none and rows.get(id) is some(form) and @suspects(id, form) {
-      result.has(id) or result.size >= @limit
+      result.has(id) or @has_enough(result)
     }
   }
 
   if @after is some(last) { walk = walk.after(last) }
   var found = List<FormId>()
   for row in take walk {
+    invariant found.all_distinct(id => id)
+    invariant every id in found { _rest.rows_left().get(id) is none }
     invariant every id: FormId {
       if @after is none and rows.get(id) is some(form) and @suspects(id, form) {
         found.has(id) or _rest.rows_left().get(id) is not none
@@ -235,6 +246,12 @@ fn Search.among(self, take walk: KeyWalk) -> List<FormId> {
 
     if @suspects(row.key(), row.value()) { found.push(row.key()) }
     if found.size >= @limit { break }
+  }
+
+  prove every page: [FormId] {
+    if every id in found { page.has(id) } { page.size >= found.size }
+  } by {
+    pigeonhole(found, id => id, page)
   }
 
   found

@@ -14,6 +14,14 @@ spec fn State.has_lookalike(self, id: FormId, birth: Birth, was: Form?) -> Bool 
   }
 }
 
+// Whether these are two forms, and they resemble each other.
+pub spec fn State.are_alike(self, id: FormId, other: FormId) -> Bool {
+  other != id
+    and @forms.row(id) is some(own)
+    and @forms.row(other) is some(form)
+    and resembles(own.birth, form.birth)
+}
+
 // Whether any form has been given this one's number as a duplicate.
 spec fn State.is_merged_into(self, form: Form) -> Bool {
   any other: FormId {
