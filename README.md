@@ -105,6 +105,7 @@ The proofs take the store's word for how its tables behave and for what it has s
 **From a datagram to its reply** (src/protocol.stet, src/desk.stet and src/main.stet), these are proved:
 - A request is read as it's written, and one that's well formed is never taken for malformed.
 - A REGISTER, CORRECT or DECIDE passes just that change to the register. If it's accepted, the reply has the standing, revision and number of the form that the store saved. A HELD or REJECTED reply has no number.
+- If the first page of MATCHES says END, it has a line for every form that resembles the one that it names, whatever their standing.
 - A reply has its request's tag, and is sent only to that request's sender.
 - Each number that's written is valid, and reads back as the same number. If one digit of a valid number is changed, or two different neighbors are swapped, it's no longer valid.
 
@@ -115,7 +116,7 @@ The proofs take the store's word for how its tables behave and for what it has s
 
 **These are only tested:**
 - Finding a token's owner, and refusing to start with bad tokens.
-- What QUEUE and MATCHES list, how they're paged, that a page is quick however long the list is, that a registrar may ask for them, the wording of a form's details, and which part a `bad_` error names.
+- What QUEUE lists, and the rest of what MATCHES does: a list that's longer than a page, merged forms that no longer resemble their original, the order, and that it lists no other form. Also that a page is quick however long the list is, that a registrar may ask for them, the wording of a form's details, and which part a `bad_` error names.
 - That correcting a date or a place is quick, even if thousands of copies of the form were rejected. A correction that changes a parent may visit each of them, as any correction visits each form that's merged with its own, and other requests wait meanwhile.
 - That a refusal gets from the register to its reply unchanged, that a reply is sent at all, and which day it is in Bangladesh.
 - The whole server against a slow model. Random requests from offices, registrars and a stranger are sent as datagrams, across a power cut, and every reply has to be the model's. Another test has an office pry at registers that differ only in what it may not learn.

@@ -126,6 +126,19 @@ fn run(caller: Caller, request: Request) -> Text {
     }
   }
 
+  // Unless the first page of MATCHES says that there are more, it shows every form that resembles
+  // the one that it names.
+  claim if may_send(caller, request) and request is :matches(id, none) and succeeds {
+    protocol.says_more(result)
+      or any Database<State>.state returned saved {
+        every other: FormId {
+          if saved.are_alike(id, other) and saved.forms.row(other) is some(form) {
+            protocol.has_line(result, protocol.describe_in_full(other, form))
+          }
+        }
+      }
+  }
+
   if not is_allowed(caller, request) { return "ERR denied" }
   match request {
     :register(id, birth) => save(Change { id, revision: 0, action: :register(birth) })
@@ -161,5 +174,11 @@ fn save(change: Change) -> Text {
 fn list(find: fn(State, Size) -> List<FormId> fails Refusal) -> Text {
   state = database.state()
   ids = find(state, protocol.page_size + 1)  // The extra one shows that there's another page.
-  protocol.describe_page(state.forms.get_all(ids))
+  rows = state.forms.get_all(ids)
+  prove every id in ids {
+    if state.forms.row(id) is some(form) { rows.has((id, form)) }
+  }
+
+  prove if every id in ids { state.forms.row(id) is not none } { rows.size == ids.size }
+  protocol.describe_page(rows)
 }

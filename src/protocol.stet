@@ -163,6 +163,12 @@ pub fn describe_in_full(id: FormId, form: Form) -> Text {
 
 // Lists the first `page_size` forms, and says whether there are more.
 pub fn describe_page(rows: [(FormId, Form)]) -> Text {
+  // Unless it says that there are more, it has a line for every one.
+  claim says_more(result)
+    or every (id, form) in rows { has_line(result, describe_in_full(id, form)) }
+
+  claim if rows.size > 5 { says_more(result) }
+
   page = rows.first_items(page_size)
   var text = "LIST {page.size} {if rows.size > page.size { "MORE" } else { "END" }}"
   for (id, form) in page { text.add("\n{describe_in_full(id, form)}") }

@@ -71,3 +71,7 @@ spec fn gives_cursor(words: [Str], after: FormId?) -> Bool {
   id = after else return words.size == 0
   words.size == 3 and words[0] == "AFTER" and names_form(words[1], words[2], id)
 }
+
+pub spec fn says_more(list: Str) -> Bool { list.starts_with("LIST 5 MORE") }
+
+pub spec fn has_line(list: Str, line: Str) -> Bool { list.bytes.contains("\n".bytes + line.bytes) }

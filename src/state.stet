@@ -134,6 +134,9 @@ pub fn State.held(self, after: FormId?, limit: Size) -> List<FormId> {
 // The same for the forms that this one may duplicate, and those that are merged with it.
 pub fn State.matches(self, id: FormId, after: FormId?, limit: Size) -> List<FormId> fails Refusal {
   claim succeeds == (@forms.row(id) is not none)
+  claim if succeeds {
+    every other in result { @forms.row(other) is not none }
+  }
 
   // A first page that isn't full has every form that resembles this one, whatever its standing.
   claim if succeeds and after is none and result.size < limit {
