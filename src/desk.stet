@@ -175,6 +175,8 @@ fn list(find: fn(State, Size) -> List<FormId> fails Refusal) -> Text {
   state = database.state()
   ids = find(state, protocol.page_size + 1)  // The extra one shows that there's another page.
   rows = state.forms.get_all(ids)
+
+  // No form is dropped on its way to the page, as `run`'s claim about MATCHES needs.
   prove every id in ids {
     if state.forms.row(id) is some(form) { rows.has((id, form)) }
   }

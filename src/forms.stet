@@ -236,6 +236,7 @@ fn Search.among(self, take walk: KeyWalk) -> List<FormId> {
   if @after is some(last) { walk = walk.after(last) }
   var found = List<FormId>()
   for row in take walk {
+    // The walk gives no form twice, so `limit` forms are `limit` different ones.
     invariant found.all_distinct(id => id)
     invariant every id in found { _rest.rows_left().get(id) is none }
     invariant every id: FormId {
