@@ -13,7 +13,7 @@ import time
 FORMS = int(sys.argv[1]) if len(sys.argv) > 1 else 10_000
 PORT = int(os.environ["PORT"])
 IN_FLIGHT = 64
-OFFICES = ["savar", "teknaf", "khulna", "bhola"]
+OFFICES = ["savar", "teknaf", "khulna", "bhola", "feni"]
 
 
 def token(name):
@@ -84,7 +84,7 @@ def seconds_for(request):
 
 
 def seconds_to_correct(forms):
-    """The same for corrections that take each of Savar's forms back and forth between two births.
+    """The same for corrections that take each of Feni's forms back and forth between two births.
 
     The forms take turns, so that a busy disk slows them all alike.
     """
@@ -93,9 +93,9 @@ def seconds_to_correct(forms):
         link.settimeout(30)
         for revision in range(1, 51):
             for form, births in forms.items():
-                request = f"CORRECT savar {form} {revision} {births[revision % 2]}"
+                request = f"CORRECT feni {form} {revision} {births[revision % 2]}"
                 began = time.monotonic()
-                link.sendto(f"t {token('savar')} {request}".encode(), ("127.0.0.1", PORT))
+                link.sendto(f"t {token('feni')} {request}".encode(), ("127.0.0.1", PORT))
                 assert link.recv(1200).startswith(b"t ISSUED "), request
                 times[form].append(time.monotonic() - began)
     return [min(each) for each in times.values()]
@@ -139,9 +139,9 @@ try:
     number = ask("khulna", crowd)[1].split()[4]
     ask("nasrin", [f"DECIDE khulna {i} 1 SAME {number}" for i in range(3, FORMS, 2)])
 
-    # Savar files three births, and Bhola's many stray reports of the first two are all rejected.
+    # Feni files three births, and Bhola's many stray reports of the first two are all rejected.
     births = ["2022-01-01 bhola m7 f7 1", "2022-01-01 hatiya m8 f8 1", "2022-01-01 bhola m9 f9 1"]
-    ask("savar", [f"REGISTER savar {FORMS + i} {birth}" for i, birth in enumerate(births)])
+    ask("feni", [f"REGISTER feni {i} {birth}" for i, birth in enumerate(births)])
     strays = [births[0], "2022-01-01 hatiya - - 1"]
     ask("bhola", [f"REGISTER bhola {i} {strays[i % 2]}" for i in range(FORMS)])
     ask("nasrin", [f"DECIDE bhola {i} 1 REJECT" for i in range(FORMS)])
@@ -153,8 +153,8 @@ try:
         (f"MATCHES teknaf {FORMS - 1}", "savar"),  # by place
         ("MATCHES khulna 0", "khulna"),  # by parent
         ("MATCHES khulna 1", "khulna"),  # by merge
-        (f"MATCHES savar {FORMS}", "bhola"),  # rejected, by parent
-        (f"MATCHES savar {FORMS + 1}", "bhola"),  # rejected, by place
+        ("MATCHES feni 0", "bhola"),  # rejected, by parent
+        ("MATCHES feni 1", "bhola"),  # rejected, by place
     ]:
         for page in [request, f"{request} AFTER {middle} {FORMS // 2}"]:
             assert seconds_for(page) < allowed, f"{page} is slow"
@@ -162,9 +162,9 @@ try:
     # Nor may a correction visit all the strays that it goes on resembling in the same way.
     by_parent, by_place, alone = seconds_to_correct(
         {
-            FORMS: [births[0], "2022-01-02 dhaka m7 f7 1"],
-            FORMS + 1: [births[1], "2022-01-01 hatiya m8 f6 1"],
-            FORMS + 2: [births[2], "2022-01-02 dhaka m9 f9 1"],
+            0: [births[0], "2022-01-02 dhaka m7 f7 1"],
+            1: [births[1], "2022-01-01 hatiya m8 f6 1"],
+            2: [births[2], "2022-01-02 dhaka m9 f9 1"],
         }
     )
     assert max(by_parent, by_place) < 2 * alone + 0.001, "a correction is slow"
