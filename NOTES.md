@@ -22,6 +22,7 @@
 - An office may learn what HELD and a new number tell it. With a made-up form it can find out whether a parent has a child on record near a date, and with about nine the exact day. It can then correct those forms, and no request shows a registrar what they said before. Only its quota limits this.
 - A number is a serial that counts up, and a check digit. It holds no date or place, since those can be corrected.
 - Requests are the same if they mean the same. The tag, the sender's address, spacing, the case of a code or a parent, and leading zeros in a form's number, a revision or an order don't count. Nor does the revision after SAME's number, once that merge has been made. The same decision from another registrar is `stale`.
+- A merge is `SAME number [revision]`, and is `stale` unless the number's form is at that revision, which is 1 if it's left out.
 - A registrar can decide any form, and not only a held one, so a mistake can be reversed. A form that's made NEW again gets its old number back.
 - A correction holds an issued form that then resembles an issued or held one, even if a registrar has told the two apart before.
 - While a corrected form is held, those that are merged with it keep its number.
@@ -32,4 +33,4 @@
 - A form can't give one reference for both parents.
 - An office's quota never stops a retransmission or a registrar.
 - A full or failing disk gives `ERR try_again`. So does full memory, even to a registrar's decision, since the whole register is kept there.
-- Tokens are read at startup. The server won't start if an office and a registrar share one.
+- Each office and each registrar has a token, which is sent unencrypted on a private network. Tokens are read at startup. The server won't start if an office and a registrar share one, but may with one that's short or has a space in it.

@@ -82,7 +82,7 @@ A form is held if it has the birth order of another, even a rejected one, and ei
 - they have a parent in common, and their dates are at most 180 days apart, or
 - they have the same date and place, and there's no mother or father on both to tell them apart.
 
-A correction doesn't hold an issued form on account of one that's merged with it, or of a rejected one that it resembled just before. So rejecting a stray second report doesn't hold up the true form's corrections.
+When an issued form is corrected, that rule leaves out the forms that are merged with it, and the rejected ones that it resembled just before. So rejecting a stray second report doesn't hold up the true form's corrections.
 
 **Only a rejected form's latest details count.** If its office corrects it to other details, it goes back to a registrar, but what it said before holds up nothing.
 
