@@ -10,6 +10,9 @@ import ./state { Change, Refusal, State, database }
 
 const bangladesh_utc_offset = 6h
 
+// The extra one shows that there's another page.
+const rows_per_page = protocol.page_size + 1
+
 // Returns none if the datagram gets no reply.
 pub fn respond(staff: Staff, datagram: [u8]) -> Text? {
   // What's run is the request in the datagram, for the owner of the token in it.
@@ -63,8 +66,10 @@ pub fn respond(staff: Staff, datagram: [u8]) -> Text? {
 // Who may send what, from the table in README.md.
 spec fn may_send(caller: Caller, request: Request) -> Bool {
   match caller {
-    :office(own) => request is :register(id, _) | :correct(id, _, _) | :show(id) and id.0 == own
-    :registrar(_) => request is :decide(_, _, _, _) | :show(_) | :queue(_) | :matches(_, _)
+    :office(own) => (request is :register(id, _) | :correct(id, _, _) | :show(id) and id.0 == own)
+      or (request is :changes(office, _) and office == own)
+    :registrar(_) =>
+      request is :decide(_, _, _, _) | :show(_) | :queue(_) | :matches(_, _) | :changes(_, _)
   }
 }
 
@@ -87,7 +92,7 @@ spec fn change_for(caller: Caller, request: Request) -> Change? {
       action: :decide(caller.code(), decision),
       original_revision,
     }
-    :show(_) | :queue(_) | :matches(_, _) => none
+    :show(_) | :queue(_) | :matches(_, _) | :changes(_, _) => none
   }
 }
 
@@ -97,6 +102,7 @@ fn is_allowed(caller: Caller, request: Request) -> Bool {
   match request {
     :register(id, _) | :correct(id, _, _) => caller == :office(id.0)
     :show(id) => caller == :office(id.0) or caller is :registrar(_)
+    :changes(office, _) => caller == :office(office) or caller is :registrar(_)
     :decide(_, _, _, _) | :queue(_) | :matches(_, _) => caller is :registrar(_)
   }
 }
@@ -148,6 +154,8 @@ fn run(caller: Caller, request: Request) -> Text {
     :show(id) => protocol.describe_in_full(id, database.state().form(id))
     :queue(after) => list((state, limit) => state.held(after, limit))
     :matches(id, after) => list((state, limit) => state.matches(id, after, limit))
+    :changes(office, after) =>
+      protocol.describe_changes(database.state().changes(office, after, rows_per_page))
   }
 }
 
@@ -173,7 +181,7 @@ fn save(change: Change) -> Text {
 
 fn list(find: fn(State, Size) -> List<FormId> fails Refusal) -> Text {
   state = database.state()
-  ids = find(state, protocol.page_size + 1)  // The extra one shows that there's another page.
+  ids = find(state, rows_per_page)
   rows = state.forms.get_all(ids)
 
   // No form is dropped on its way to the page, as `run`'s claim about MATCHES needs.

@@ -9,6 +9,9 @@ pub type FormId = (Code, FormNumber)  // Each office numbers its own forms.
 // How many times a form has been filed, corrected or decided.
 pub type Revision = Int where 0 <= it
 
+// How many changes to an office's forms had been accepted at some point.
+pub type Mark = Int where 0 <= it
+
 pub type Standing =
   | issued             // It has a number of its own.
   | held               // It's waiting for a registrar.
@@ -16,8 +19,14 @@ pub type Standing =
   | rejected           // A registrar turned it down.
 
 // `serial` is the form's own number. It keeps that whatever its standing, so no other can get it.
-pub data Form { birth: Birth, standing: Standing, serial: Serial?, revision: Revision }
-  where standing is not :issued or serial is not none
+// `mark` is its office's count at its latest change, or 0 if it was saved before there were marks.
+pub data Form {
+  birth: Birth,
+  standing: Standing,
+  serial: Serial?,
+  revision: Revision,
+  mark: Mark = 0,
+} where standing is not :issued or serial is not none
 
 // Returns the number that the form's office is given.
 pub fn Form.number(self) -> Serial? {
@@ -45,6 +54,7 @@ pub data FormIndexes {
   place: store.Index<(Text, Int, Text)>,  // the place, the slot and the parents named
   held: store.Index<FormId>,              // the forms that are waiting for a registrar
   original: store.Index<Serial>,          // the number that a duplicate was given
+  mark: store.Index<(Text, Int)>,         // the office, and the form's mark
 }
 
 // Sorts the rejected forms apart from the rest, then by birth order, and then by day. It's one
@@ -59,6 +69,7 @@ pub FormIndexes is store.Indexes<FormId, Form> {
   fn add_keys(edit self, id: FormId, form: Form) {
     if form.standing is :held { @held.add(id) }
     if form.standing is :duplicate(serial) { @original.add(serial) }
+    @mark.add((id.0, form.mark))
 
     if form.birth.mother is some(parent) { @parent.add((parent, form.slot())) }
     if form.birth.father is some(parent) { @parent.add((parent, form.slot())) }

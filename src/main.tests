@@ -573,6 +573,78 @@ test "a long list comes in pages" {
   })
 }
 
+// ## What has changed
+
+// The details of births that have nothing in common, for `n` from 2 on.
+fn child(n: Int) -> Text { "2026-12-01 savar m{n} f{n} 1" }
+
+fn page(ending: Str, lines: [Text]) -> Text { "LIST {lines.size} {ending}\n{lines.join("\n")}" }
+
+// Savar and Teknaf catch up as their forms are filed, decided and corrected.
+fn with_changed_forms(scenario: fn()) {
+  with_server(() => {
+    expect send("savar", "CHANGES savar") == "LIST 0 END"
+    expect send("savar", "REGISTER savar 9 {rina}") == "ISSUED savar 9 1 {first}"
+    for _ in 0..2 {
+      expect send("teknaf", "REGISTER teknaf 1 {rina}") == "HELD teknaf 1 1"
+    }
+
+    expect send("teknaf", "CHANGES teknaf") == page("END", ["1 HELD teknaf 1 1 {rina}"])
+    expect send("nasrin", "DECIDE teknaf 1 1 SAME {first}") == "DUPLICATE teknaf 1 2 {first}"
+    expect send("teknaf", "CHANGES teknaf AFTER 1")
+      == page("END", ["2 DUPLICATE teknaf 1 2 {first} {rina}"])
+    expect send("savar", "CHANGES savar AFTER 1") == "LIST 0 END"
+
+    // A form that changes between pages comes again at the end.
+    for form in 2..=7 { _ = send("savar", "REGISTER savar {form} {child(form)}") }
+
+    expect send("savar", "CHANGES savar") == page("MORE", [
+      "1 ISSUED savar 9 1 {first} {rina}",
+      "2 ISSUED savar 2 1 {second} {child(2)}",
+      "3 ISSUED savar 3 1 10000000034 {child(3)}",
+      "4 ISSUED savar 4 1 10000000042 {child(4)}",
+      "5 ISSUED savar 5 1 10000000050 {child(5)}",
+    ])
+    expect send("nasrin", "DECIDE savar 2 1 REJECT") == "REJECTED savar 2 2"
+    power_loss()
+    start([])
+    expect send("savar", "CHANGES savar AFTER 5") == page("END", [
+      "6 ISSUED savar 6 1 10000000069 {child(6)}",
+      "7 ISSUED savar 7 1 10000000075 {child(7)}",
+      "8 REJECTED savar 2 2 {child(2)}",
+    ])
+
+    // Retransmissions and refusals don't count.
+    expect send("savar", "CORRECT savar 9 1 2027-01-02 Savar M1 f1 1") == "HELD savar 9 2"
+    expect send("habib", "DECIDE savar 9 2 NEW") == "ISSUED savar 9 3 {first}"
+    expect send("savar", "REGISTER savar 9 {rina}") == "ISSUED savar 9 3 {first}"
+    expect send("savar", "CORRECT savar 9 1 {rina}") == "ERR stale"
+    scenario()
+  })
+}
+
+test "a form is listed once, at its latest change, and only to its own office's count" {
+  with_changed_forms(() => {
+    expect send(each("savar", "nasrin"), "CHANGES savar AFTER 8")
+      == page("END", ["10 ISSUED savar 9 3 {first} 2027-01-02 savar m1 f1 1"])
+    expect send("teknaf", "CHANGES teknaf AFTER 2") == "LIST 0 END"
+    expect send("nasrin", "CHANGES dhaka") == "LIST 0 END"
+  })
+}
+
+test "CHANGES reports a malformed part, then a denial, then a mark that's out of step" {
+  with_changed_forms(() => {
+    expect send("teknaf", "CHANGES savar AFTER -1") == "ERR bad_mark"
+    expect send("savar", "CHANGES savar AFTER -1") == "ERR bad_mark"
+    expect send("savar", "CHANGES savar 3") == "ERR bad_request"
+    expect send("savar", "CHANGES savar AFTER 10") == "LIST 0 END"
+    for mark in ["11", "9".repeat(30)] {
+      expect send("teknaf", "CHANGES savar AFTER {mark}") == "ERR denied"
+      expect send("savar", "CHANGES savar AFTER {mark}") == "ERR no_such_mark"
+    }
+  })
+}
+
 // ## Any requests, from anyone
 
 test "every reply is the one that the model gives, across a restart" (
@@ -663,6 +735,10 @@ fn told_to_teknaf(hidden: [(Text, Text)]) -> List<Text> {
         "SHOW teknaf {form}",
         "MATCHES teknaf {form}",
         "QUEUE",
+        "CHANGES savar",
+        "CHANGES savar AFTER 2",
+        "CHANGES teknaf",
+        "CHANGES teknaf AFTER 2",
       ] {
         told.push(send("teknaf", request))
       }

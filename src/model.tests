@@ -70,6 +70,11 @@ fn Model.held(self) -> List<FormId> {
   @rows.filter(row => row.standing == :held).map(row => row.id).sorted()
 }
 
+// The form that each of an office's accepted changes was made to, in order.
+fn Model.changed(self, office: Code) -> List<FormId> {
+  @accepted.map(change => change.id).filter(id => id.0 == office)
+}
+
 fn Model.revision(self, id: FormId) -> Revision { @accepted.count(change => change.id == id) }
 
 fn Model.row(self, id: FormId) -> Row fails Refusal {
@@ -258,6 +263,7 @@ pub type DeskStep =
   | show(Two, Four, Sender)
   | matches(Two, Four, Sender)
   | queue(Sender)
+  | changes(Two, after: u8, Sender)
 
 pub data Exchange { sender: Sender, request: Text, reply: Text }
 
@@ -275,17 +281,24 @@ pub fn exchanges(steps: [DeskStep]) -> List<Exchange> {
       :show(office, form, sender) => model.show((offices[office], form), sender)
       :matches(office, form, sender) => model.list_matches((offices[office], form), sender)
       :queue(sender) => model.queue(sender)
+      :changes(office, after, sender) => {
+        mark = Int(after) % (model.changed(offices[office]).size + 2)
+        model.list_changes(offices[office], mark, sender)
+      }
     })
   }
 
   for office in offices {
     for form in 0..4 { all.push(model.show((office, form), :habib)) }
+    all.push(model.list_changes(office, 0, :habib))
   }
 
   all
 }
 
 fn Sender.is_registrar(self) -> Bool { self is :nasrin | :habib }
+
+fn Sender.may_read(self, office: Code) -> Bool { @is_registrar() or @name == office }
 
 fn rightful_sender(change: Change) -> Sender {
   name = if change.action is :decide(registrar, _) { registrar } else { change.id.0 }
@@ -325,7 +338,7 @@ fn Model.send(edit self, take change: Change, sender: Sender) -> Exchange {
 }
 
 fn Model.show(self, id: FormId, sender: Sender) -> Exchange {
-  reply = if not sender.is_registrar() and sender.name != id.0 {
+  reply = if not sender.may_read(id.0) {
     "ERR denied"
   } else {
     @full_text(id) catch reason { "ERR {reason.name}" }
@@ -352,6 +365,29 @@ fn Model.queue(self, sender: Sender) -> Exchange {
   }
 }
 
+fn Model.list_changes(self, office: Code, after: Int, sender: Sender) -> Exchange {
+  changed = @changed(office)
+  var lines = List<Text>()
+  for at, id in changed {
+    is_latest = not changed[at + 1..].has(id)
+    if is_latest and at + 1 > after { lines.push("{at + 1} {@full_text(id)}") }
+  }
+
+  reply = if not sender.may_read(office) {
+    "ERR denied"
+  } else if after > changed.size {
+    "ERR no_such_mark"
+  } else {
+    page_text(lines)
+  }
+
+  Exchange { sender, request: "CHANGES {office}{after_text(after)}", reply }
+}
+
+fn after_text(after: Int) -> Text {
+  if after == 0 { "" } else { " AFTER {after}" }
+}
+
 fn details_text(birth: Birth) -> Text {
   "{birth.date} {birth.place} {birth.mother else "-"} {birth.father else "-"} {birth.order}"
 }
@@ -371,8 +407,10 @@ fn Model.full_text(self, id: FormId) -> Text {
   "{@standing_text(id)} {details_text(@row(id).birth)}"
 }
 
-fn Model.list_text(self, ids: [FormId]) -> Text {
-  var text = if ids.size > 5 { "LIST 5 MORE" } else { "LIST {ids.size} END" }
-  for id in ids.first_items(5) { text.add("\n{@full_text(id)}") }
+fn Model.list_text(self, ids: [FormId]) -> Text { page_text(ids.map(id => @full_text(id))) }
+
+fn page_text(lines: [Text]) -> Text {
+  var text = if lines.size > 5 { "LIST 5 MORE" } else { "LIST {lines.size} END" }
+  for line in lines.first_items(5) { text.add("\n{line}") }
   text
 }

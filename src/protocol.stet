@@ -3,7 +3,7 @@ part protocol_spec
 
 import time
 import ./birth { Birth, BirthOrder, Code, Parent }
-import ./forms { Form, FormId, FormNumber, Revision }
+import ./forms { Form, FormId, FormNumber, Mark, Revision }
 import ./number
 import ./state { Decision }
 
@@ -27,6 +27,7 @@ pub type Request =
   | show(FormId)
   | queue(after: FormId?)
   | matches(FormId, after: FormId?)
+  | changes(office: Code, after: Mark)
 
 // Says which part of a request couldn't be read.
 pub type Malformed =
@@ -34,6 +35,7 @@ pub type Malformed =
   | bad_office
   | bad_form
   | bad_revision
+  | bad_mark
   | bad_number
   | bad_date
   | bad_place
@@ -77,13 +79,17 @@ pub fn parse(words: [Str]) -> Request fails Malformed {
     ["SHOW", office, form] => :show(parse_id(office, form))
     ["QUEUE", ..] => :queue(parse_cursor(words[1..]))
     ["MATCHES", office, form, ..] => :matches(parse_id(office, form), parse_cursor(words[3..]))
+    ["CHANGES", office, ..] => :changes(parse_office(office), parse_after(words[2..], :bad_mark))
     else => fail :bad_request
   }
 }
 
+fn parse_office(word: Str) -> Code fails Malformed {
+  Code.of(word.lower_ascii()) else fail :bad_office
+}
+
 fn parse_id(office: Str, form: Str) -> FormId fails Malformed {
-  code = Code.of(office.lower_ascii()) else fail :bad_office
-  (code, FormNumber(form.parse_digits(10) else fail :bad_form))
+  (parse_office(office), FormNumber(form.parse_digits(10) else fail :bad_form))
 }
 
 fn parse_cursor(words: [Str]) -> FormId? fails Malformed {
@@ -92,6 +98,15 @@ fn parse_cursor(words: [Str]) -> FormId? fails Malformed {
     ["AFTER", office, form] => parse_id(office, form)
     else => fail :bad_request
   }
+}
+
+// Reads the count that a list starts after, and fails with `part` if it isn't a whole number.
+fn parse_after(words: [Str], part: Malformed) -> Int fails Malformed {
+  if words.is_empty() { return 0 }
+  ["AFTER", count] = words else fail :bad_request
+
+  // One that's too large to hold is still a whole number, and is above every count.
+  count.bytes.parse_size_clamped() else fail part
 }
 
 fn parse_revision(word: Str) -> Revision fails Malformed {
@@ -161,7 +176,6 @@ pub fn describe_in_full(id: FormId, form: Form) -> Text {
   "{describe(id, form)} {date} {place} {mother else "-"} {father else "-"} {order}"
 }
 
-// Lists the first `page_size` forms, and says whether there are more.
 pub fn describe_page(rows: [(FormId, Form)]) -> Text {
   // Unless it says that there are more, it has a line for every one.
   claim says_more(result)
@@ -169,9 +183,18 @@ pub fn describe_page(rows: [(FormId, Form)]) -> Text {
 
   claim if rows.size > 5 { says_more(result) }
 
-  page = rows.first_items(page_size)
-  var text = "LIST {page.size} {if rows.size > page.size { "MORE" } else { "END" }}"
-  for (id, form) in page { text.add("\n{describe_in_full(id, form)}") }
+  page_of(rows.map(((id, form)) => describe_in_full(id, form)))
+}
+
+pub fn describe_changes(rows: [(FormId, Form)]) -> Text {
+  page_of(rows.map(((id, form)) => "{form.mark} {describe_in_full(id, form)}"))
+}
+
+// Lists the first `page_size` lines, and says whether there are more.
+fn page_of(lines: [Text]) -> Text {
+  page = lines.first_items(page_size)
+  var text = "LIST {page.size} {if lines.size > page.size { "MORE" } else { "END" }}"
+  for line in page { text.add("\n{line}") }
 
   text
 }

@@ -17,6 +17,16 @@ test "a malformed request says which part is wrong" {
   expect read("DECIDE savar 1 1 {each("", "SAME", "NEW 1", "MERGE")}") fails :bad_request
 }
 
+test "a mark is any whole number, and is 0 if it's left out" {
+  expect read("CHANGES Savar") == :changes("savar", 0)
+  expect read("CHANGES savar AFTER {"0".repeat(30)}7") == :changes("savar", 7)
+  expect read(
+    "CHANGES savar AFTER {each("-1", "+1", "1.0", "x", "{"9".repeat(30)}x")}"
+  ) fails :bad_mark
+  expect read("CHANGES sa/var AFTER x") fails :bad_office
+  expect read("CHANGES {each("", "savar 3", "savar AFTER", "savar AFTER 1 2")}") fails :bad_request
+}
+
 test "a dash stands for a parent who isn't known" {
   expect read("REGISTER savar 1 2027-01-03 savar - - 1")
     is :register(_, Birth { mother: none, father: none, .. })
@@ -32,14 +42,15 @@ test "the longest page fits in a datagram" {
     standing: :duplicate(number.max_serial),
     serial: none,
     revision: Int.max_value(),
+    mark: Int.max_value(),
   }
 
-  expect "{long} {describe_page(List.filled(page_size + 1, (id, form)))}\n".size
-    <= max_datagram_size
+  rows = List.filled(page_size + 1, (id, form))
+  expect "{long} {each(describe_page(rows), describe_changes(rows))}\n".size <= max_datagram_size
 }
 
 test "no datagram makes the reader panic" (datagram: List<u8>, words: List<Text>) {
   _ = open(datagram)
-  verb = each("REGISTER", "CORRECT", "DECIDE", "SHOW", "QUEUE", "MATCHES")
-  _ = read("{verb} {each("", "savar 1", "savar 1 1")} {words.join(" ")}") catch _ {}
+  verb = each("REGISTER", "CORRECT", "DECIDE", "SHOW", "QUEUE", "MATCHES", "CHANGES")
+  _ = read("{verb} {each("", "savar 1", "savar 1 1", "savar AFTER")} {words.join(" ")}") catch _ {}
 }

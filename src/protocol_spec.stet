@@ -37,6 +37,10 @@ pub spec fn asks_for(words: [Str], request: Request) -> Bool {
       and words[0] == "MATCHES"
       and names_form(words[1], words[2], id)
       and gives_cursor(words[3..], after)
+    :changes(office, after) => words.size >= 2
+      and words[0] == "CHANGES"
+      and words[1].lower_ascii() == office
+      and gives_count(words[2..], after)
   }
 }
 
@@ -70,6 +74,16 @@ spec fn gives_decision(words: [Str], decision: Decision) -> Bool {
 spec fn gives_cursor(words: [Str], after: FormId?) -> Bool {
   id = after else return words.size == 0
   words.size == 3 and words[0] == "AFTER" and names_form(words[1], words[2], id)
+}
+
+// A whole number that's too large to hold is taken for the largest that isn't.
+spec fn gives_count(words: [Str], after: Int) -> Bool {
+  if words.size == 0 { return after == 0 }
+  words.size == 2
+    and words[0] == "AFTER"
+    and words[1].size > 0
+    and words[1].bytes.all(c => '0' <= c <= '9')
+    and after == min(value_of_digits(words[1].bytes, 10), Size.largest())
 }
 
 pub spec fn says_more(list: Str) -> Bool { list.starts_with("LIST 5 MORE") }

@@ -5,7 +5,7 @@ import time
 import server/saved_state
 import server/store
 import ./birth { Birth, Code, is_same_child, resembles }
-import ./forms { Form, FormId, FormNumber, Forms, Revision, Search }
+import ./forms { Form, FormId, FormNumber, Forms, Mark, Revision, Search }
 import ./number { Serial }
 
 // The most revisions that an office's forms may have in all, so that one office can't fill the
@@ -59,6 +59,7 @@ pub type Refusal =
   | future_date
   | old_date
   | full
+  | no_such_mark
 
 pub State is saved_state.Stored {
   // This runs after every change, and nothing is saved if a rule is broken.
@@ -156,6 +157,16 @@ pub fn State.matches(self, id: FormId, after: FormId?, limit: Size) -> List<Form
   found.truncate(limit)
   found
 }
+
+// Lists up to `limit` of an office's forms whose marks are above `after`, lowest first.
+pub fn State.changes(self, office: Code, after: Mark, limit: Size) -> List<(FormId, Form)>
+    fails Refusal {
+  if after > @latest_mark(office) { fail :no_such_mark }
+  @forms.all_by(it => it.mark).under(office).after((office, after)).limit(limit).to_list()
+}
+
+// Each accepted change is one row of the history, so that's the office's count.
+fn State.latest_mark(self, office: Code) -> Mark { @history.count_under(office) }
 
 // Makes a change, unless it has been made already, and returns the form as it now is.
 pub fn State.apply(edit self, change: Change, today: time.Date, quota: Int = office_quota) -> Form
@@ -302,6 +313,7 @@ pub fn State.apply(edit self, change: Change, today: time.Date, quota: Int = off
   }
 
   form.revision = revision + 1
+  form.mark = @latest_mark(id.0) + 1
 
   // So the insert can't panic, which would refuse the request without breaking a claim.
   prove if (old self).is_valid() { @history.row(key) is none }

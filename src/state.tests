@@ -26,6 +26,19 @@ test "an office's quota doesn't stop its retransmissions, a registrar or another
   expect state.apply(filing("savar-2", 0), today, quota: 2).standing == :held
 }
 
+test "an office that's full is still told of decisions, and of no other office's forms" {
+  var state = State {}
+  for office in ["sava", "savar", "savar-2"] {
+    _ = state.apply(filing(Code(office), 1), today, quota: 1)
+  }
+
+  decision = Change { id: ("savar", 1), revision: 1, action: :decide("nasrin", :reject) }
+  rejected = state.apply(decision, today, quota: 1)
+  expect state.apply(filing("savar", 2), today, quota: 1) fails :full
+  expect rejected.mark == 2 and state.changes("savar", each(0, 1), 9) == [(decision.id, rejected)]
+  expect state.changes("savar", 3, 9) fails :no_such_mark
+}
+
 // Returns whether the store's rules allow this edit, once Savar's form 1 has the first number.
 fn is_allowed(make_edit: fn(edit State)) -> Bool {
   var before = State {}
