@@ -13,6 +13,18 @@ const bangladesh_utc_offset = 6h
 // The extra one shows that there's another page.
 const rows_per_page = protocol.page_size + 1
 
+// Few enough for one change to the store.
+const forms_to_mark_at_once = 10_000
+
+// Brings older data up to date, before any datagram is answered. If it's cut short, the next start
+// goes on from there.
+pub fn mark_old_forms() {
+  while database.change(
+    rules.no_caller(),
+    (state, _) => state.mark_old_forms(forms_to_mark_at_once),
+  ) {}
+}
+
 // Returns none if the datagram gets no reply.
 pub fn respond(staff: Staff, datagram: [u8]) -> Text? {
   // What's run is the request in the datagram, for the owner of the token in it.

@@ -55,6 +55,7 @@ pub data FormIndexes {
   held: store.Index<FormId>,              // the forms that are waiting for a registrar
   original: store.Index<Serial>,          // the number that a duplicate was given
   mark: store.Index<(Text, Int)>,         // the office, and the form's mark
+  unmarked: store.Index<FormId>,          // the forms that were saved before there were marks
 }
 
 // Sorts the rejected forms apart from the rest, then by birth order, and then by day. It's one
@@ -69,7 +70,7 @@ pub FormIndexes is store.Indexes<FormId, Form> {
   fn add_keys(edit self, id: FormId, form: Form) {
     if form.standing is :held { @held.add(id) }
     if form.standing is :duplicate(serial) { @original.add(serial) }
-    @mark.add((id.0, form.mark))
+    if form.mark == 0 { @unmarked.add(id) } else { @mark.add((id.0, form.mark)) }
 
     if form.birth.mother is some(parent) { @parent.add((parent, form.slot())) }
     if form.birth.father is some(parent) { @parent.add((parent, form.slot())) }

@@ -19,7 +19,7 @@ claim before State.apply(_, change) inside desk.respond {
 }
 
 // Nothing else changes the register, reads it or replies, so new code can't go round the checks.
-claim never uses saved_state.Database.change except [desk.save]
+claim never uses saved_state.Database.change except [desk.save, desk.mark_old_forms]
 claim never uses saved_state.Database.state except [desk.run]
 claim never uses Udp.reply except [answer]
 
@@ -84,6 +84,7 @@ fn main() {
   options = cli.read<Options>("birth-desk")
   staff = Staff.from_env()
   with saved_state.Store = database.open_in(options.data.path()) {
+    desk.mark_old_forms()
     database.upkeep().run(() => serve(options.listen, staff))
   }
 }

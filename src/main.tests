@@ -20,7 +20,7 @@ const second = "10000000027"
 fn token(name: Str) -> Text { "{name}-0123456789abcdef" }
 
 // Savar and Teknaf are offices, and Nasrin and Habib are registrars.
-fn with_server(scenario: fn()) {
+fn with_server(files: [(Str, [u8])] = [], scenario: fn()) {
   settings: List<Text> = [
     "OFFICES=savar:{token("savar")},teknaf:{token("teknaf")}",
     "REGISTRARS=nasrin:{token("nasrin")},habib:{token("habib")}",
@@ -29,7 +29,7 @@ fn with_server(scenario: fn()) {
     "--data",
     "data",
   ]
-  scenarios.run(main, settings: settings, scenario)
+  scenarios.run(main, settings: settings, files: files, scenario)
 }
 
 // Sends a datagram from the named link, and returns the reply, which is empty if there's none.
@@ -642,6 +642,35 @@ test "CHANGES reports a malformed part, then a denial, then a mark that's out of
       expect send("teknaf", "CHANGES savar AFTER {mark}") == "ERR denied"
       expect send("savar", "CHANGES savar AFTER {mark}") == "ERR no_such_mark"
     }
+  })
+}
+
+// ## Data from before there were marks
+
+// The build of commit 66e06f6 saved this. Savar filed Rina's birth as form 10, and then as form 2,
+// which Nasrin rejected. Teknaf filed it as form 5, Nasrin merged that, and Teknaf corrected it.
+const unmarked_data = embed "../test/unmarked_data/"
+
+fn start_on_old_data() {
+  start(["DATA_THERE=1", "--listen", "127.0.0.1:8090", "--data", "."])
+}
+
+test "older forms get their marks once, in order of form number, whatever fails meanwhile" {
+  with_server(files: unmarked_data, () => {
+    send_sigterm()
+    simulate(() => start_on_old_data())
+
+    issued = "3 ISSUED savar 10 1 {first} {rina}"
+    expect send("savar", "CHANGES savar") == page("END", ["2 REJECTED savar 2 2 {rina}", issued])
+    expect send("teknaf", "CHANGES teknaf")
+      == page("END", ["3 HELD teknaf 5 3 2027-01-03 dhaka m1 - 1"])
+    expect send("savar", "REGISTER savar 2 {rina}") == "REJECTED savar 2 2"
+    expect send("nasrin", "DECIDE savar 2 2 NEW") == "ISSUED savar 2 3 {second}"
+
+    power_loss()
+    start_on_old_data()
+    expect send("savar", "CHANGES savar AFTER 2")
+      == page("END", [issued, "4 ISSUED savar 2 3 {second} {rina}"])
   })
 }
 

@@ -168,6 +168,18 @@ pub fn State.changes(self, office: Code, after: Mark, limit: Size) -> List<(Form
 // Each accepted change is one row of the history, so that's the office's count.
 fn State.latest_mark(self, office: Code) -> Mark { @history.count_under(office) }
 
+// Gives marks to up to `limit` forms that were saved without, and returns whether any are left.
+// They count as if each office's revisions had been made one form after another, so no request may
+// be accepted until all have theirs.
+pub fn State.mark_old_forms(edit self, limit: Size) -> Bool {
+  for id in @forms.all_by(it => it.unmarked).limit(limit).keys() {
+    mark = @history.all().under(id.0).through(id).count()
+    _ = @forms.update(id, form => { form.mark = mark })
+  }
+
+  @forms.all_by(it => it.unmarked).count() > 0
+}
+
 // Makes a change, unless it has been made already, and returns the form as it now is.
 pub fn State.apply(edit self, change: Change, today: time.Date, quota: Int = office_quota) -> Form
     fails Refusal {

@@ -39,6 +39,31 @@ test "an office that's full is still told of decisions, and of no other office's
   expect state.changes("savar", 3, 9) fails :no_such_mark
 }
 
+test "older forms get the same marks however the work is split up, and nothing else changes" {
+  var state = State {}
+  marks: List<(FormId, Mark)> = [
+    (("savar", 10), 5),
+    (("savar-2", 0), 2),
+    (("savar", 1), 2),
+    (("savar", 2), 4),
+    (("savar", 100), 6),
+  ]
+  for at, (id, _) in marks {
+    _ = state.apply(filing(id.0, id.1), today)
+    if 1 <= at <= 3 {
+      _ = state.apply(Change { id, revision: 1, action: :decide("nasrin", :reject) }, today)
+    }
+
+    _ = state.forms.update(id, form => { form.mark = 0 })
+  }
+
+  before = copy state
+  batch: Size = each(1, 2, 5)
+  while state.mark_old_forms(batch) {}
+
+  for (id, mark) in marks { expect state.form(id) == Form { ..before.form(id), mark } }
+}
+
 // Returns whether the store's rules allow this edit, once Savar's form 1 has the first number.
 fn is_allowed(make_edit: fn(edit State)) -> Bool {
   var before = State {}
