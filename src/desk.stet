@@ -78,10 +78,17 @@ pub fn respond(staff: Staff, datagram: [u8]) -> Text? {
 // Who may send what, from the table in README.md.
 spec fn may_send(caller: Caller, request: Request) -> Bool {
   match caller {
-    :office(own) => (request is :register(id, _) | :correct(id, _, _) | :show(id) and id.0 == own)
-      or (request is :changes(office, _) and office == own)
-    :registrar(_) =>
-      request is :decide(_, _, _, _) | :show(_) | :queue(_) | :matches(_, _) | :changes(_, _)
+    :office(own) => match request {
+      :register(id, _) | :correct(id, _, _) | :show(id) | :history(id, _) => id.0 == own
+      :changes(office, _) => office == own
+      else => false
+    }
+    :registrar(_) => request is :decide(_, _, _, _)
+      | :show(_)
+      | :queue(_)
+      | :matches(_, _)
+      | :changes(_, _)
+      | :history(_, _)
   }
 }
 
@@ -104,7 +111,7 @@ spec fn change_for(caller: Caller, request: Request) -> Change? {
       action: :decide(caller.code(), decision),
       original_revision,
     }
-    :show(_) | :queue(_) | :matches(_, _) | :changes(_, _) => none
+    :show(_) | :queue(_) | :matches(_, _) | :changes(_, _) | :history(_, _) => none
   }
 }
 
@@ -113,7 +120,7 @@ fn is_allowed(caller: Caller, request: Request) -> Bool {
 
   match request {
     :register(id, _) | :correct(id, _, _) => caller == :office(id.0)
-    :show(id) => caller == :office(id.0) or caller is :registrar(_)
+    :show(id) | :history(id, _) => caller == :office(id.0) or caller is :registrar(_)
     :changes(office, _) => caller == :office(office) or caller is :registrar(_)
     :decide(_, _, _, _) | :queue(_) | :matches(_, _) => caller is :registrar(_)
   }
@@ -168,6 +175,10 @@ fn run(caller: Caller, request: Request) -> Text {
     :matches(id, after) => list((state, limit) => state.matches(id, after, limit))
     :changes(office, after) =>
       protocol.describe_changes(database.state().changes(office, after, rows_per_page))
+    :history(id, after) => {
+      state = database.state()
+      protocol.describe_history(id, state.form(id), state.past(id, after, rows_per_page))
+    }
   }
 }
 

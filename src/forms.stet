@@ -29,9 +29,12 @@ pub data Form {
 } where standing is not :issued or serial is not none
 
 // Returns the number that the form's office is given.
-pub fn Form.number(self) -> Serial? {
-  match @standing {
-    :issued => @serial
+pub fn Form.number(self) -> Serial? { @standing.number(@serial) }
+
+// The same for a form that has this standing, and whose own serial is `own`.
+pub fn Standing.number(self, own: Serial?) -> Serial? {
+  match self {
+    :issued => own
     :duplicate(serial) => serial
     :held | :rejected => none
   }

@@ -645,6 +645,79 @@ test "CHANGES reports a malformed part, then a denial, then a mark that's out of
   })
 }
 
+// ## A form's past
+
+const today = "2027-03-01"
+
+test "HISTORY shows each accepted change once, with its sender and how it left the form" {
+  with_changed_forms(() => {
+    expect send("savar", "HISTORY savar 9") == page("END", [
+      "1 {today} savar REGISTER ISSUED {first} {rina}",
+      "2 {today} savar CORRECT HELD - 2027-01-02 savar m1 f1 1",
+      "3 {today} habib NEW ISSUED {first}",
+    ])
+    expect send("nasrin", "HISTORY teknaf 1") == page("END", [
+      "1 {today} teknaf REGISTER HELD - {rina}",
+      "2 {today} nasrin SAME DUPLICATE {first}",
+    ])
+    expect send("savar", "HISTORY savar 2 AFTER 1")
+      == page("END", ["2 {today} nasrin REJECT REJECTED -"])
+    for revision in ["2", "7", "9".repeat(30)] {
+      expect send("savar", "HISTORY savar 2 AFTER {revision}") == "LIST 0 END"
+    }
+  })
+}
+
+test "HISTORY reports a malformed part, then a denial, then a form that was never filed" {
+  with_changed_forms(() => {
+    expect send(each("savar", "teknaf"), "HISTORY savar 9 AFTER x") == "ERR bad_revision"
+    expect send("teknaf", "HISTORY savar 99") == "ERR denied"
+    expect send("savar", "HISTORY savar 99") == "ERR no_such_form"
+  })
+}
+
+test "a line of history keeps the day in Bangladesh when it was first accepted" {
+  with_server(() => {
+    move_clock(8h)  // It's 23:00 on 1 March there.
+    expect send("savar", "REGISTER savar 1 {rina}") == "ISSUED savar 1 1 {first}"
+    move_clock(1h)
+    expect send("savar", "REGISTER savar 1 {rina}") == "ISSUED savar 1 1 {first}"
+    expect send("nasrin", "DECIDE savar 1 1 REJECT") == "REJECTED savar 1 2"
+    expect send("savar", "HISTORY savar 1") == page("END", [
+      "1 2027-03-01 savar REGISTER ISSUED {first} {rina}",
+      "2 2027-03-02 nasrin REJECT REJECTED -",
+    ])
+  })
+}
+
+test "a long history comes in pages" {
+  with_server(() => {
+    for form in 1..=2 { _ = send("savar", "REGISTER savar {form} {child(form + 9)}") }
+    for revision in 1..=6 {
+      _ = send("savar", "CORRECT savar 1 {revision} {child(revision + 1)}")
+    }
+
+    lines = List.filled_by(6, i => "{i + 2} {today} savar CORRECT ISSUED {first} {child(i + 2)}")
+    expect send("savar", "HISTORY savar 1 AFTER 1") == page("MORE", lines[..5])
+    expect send("savar", "HISTORY savar 1 AFTER 2") == page("END", lines[1..])
+    expect send("savar", "HISTORY savar 1 AFTER 6") == page("END", lines[5..])
+  })
+}
+
+test "a correction that brings an issued form closer to a rejected one isn't held, but is shown" {
+  with_server(() => {
+    distant = "2026-08-01 dhaka m1 f7 1"
+    expect send("savar", "REGISTER savar 1 {distant}") == "ISSUED savar 1 1 {first}"
+    expect send("savar", "REGISTER savar 2 {rina}") == "HELD savar 2 1"
+    expect send("nasrin", "DECIDE savar 2 1 REJECT") == "REJECTED savar 2 2"
+    expect send("savar", "CORRECT savar 1 1 {rina}") == "ISSUED savar 1 2 {first}"
+    expect send("nasrin", "HISTORY savar 1") == page("END", [
+      "1 {today} savar REGISTER ISSUED {first} {distant}",
+      "2 {today} savar CORRECT ISSUED {first} {rina}",
+    ])
+  })
+}
+
 // ## Data from before there were marks
 
 // The build of commit 66e06f6 saved this. Savar filed Rina's birth as form 10, and then as form 2,
@@ -671,6 +744,16 @@ test "older forms get their marks once, in order of form number, whatever fails 
     start_on_old_data()
     expect send("savar", "CHANGES savar AFTER 2")
       == page("END", [issued, "4 ISSUED savar 2 3 {second} {rina}"])
+    expect send("savar", "HISTORY savar 2") == page("END", [
+      "1 - savar REGISTER - - {rina}",
+      "2 - nasrin REJECT REJECTED -",
+      "3 {today} nasrin NEW ISSUED {second}",
+    ])
+    expect send("teknaf", "HISTORY teknaf 5") == page("END", [
+      "1 - teknaf REGISTER - - {rina}",
+      "2 - nasrin SAME DUPLICATE {first}",
+      "3 - teknaf CORRECT - - 2027-01-03 dhaka m1 - 1",
+    ])
   })
 }
 
@@ -768,6 +851,8 @@ fn told_to_teknaf(hidden: [(Text, Text)]) -> List<Text> {
         "CHANGES savar AFTER 2",
         "CHANGES teknaf",
         "CHANGES teknaf AFTER 2",
+        "HISTORY savar {form}",
+        "HISTORY teknaf {form}",
       ] {
         told.push(send("teknaf", request))
       }

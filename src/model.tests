@@ -35,7 +35,9 @@ fn Details.birth(self) -> Birth {
 }
 
 type Row { id: FormId, birth: Birth, standing: Standing = :held, serial: Serial? = none }
-type Model { rows: List<Row> = [], accepted: List<Change> = [] }
+
+// `outcomes` has the form as each accepted change left it.
+type Model { rows: List<Row> = [], accepted: List<Change> = [], outcomes: List<Row> = [] }
 
 fn may_be_one_birth(a: Birth, b: Birth) -> Bool {
   in_common = [a.mother, a.father].any(p => p is not none and [b.mother, b.father].has(p))
@@ -136,6 +138,7 @@ fn Model.apply(edit self, change: Change) -> Refusal? {
   @rows.retain(other => other.id != row.id)
   @rows.push(row)
   @accepted.push(change)
+  @outcomes.push(row)
   none
 }
 
@@ -264,6 +267,7 @@ pub type DeskStep =
   | matches(Two, Four, Sender)
   | queue(Sender)
   | changes(Two, after: u8, Sender)
+  | history(Two, Four, after: Four, Sender)
 
 pub data Exchange { sender: Sender, request: Text, reply: Text }
 
@@ -285,11 +289,17 @@ pub fn exchanges(steps: [DeskStep]) -> List<Exchange> {
         mark = Int(after) % (model.changed(offices[office]).size + 2)
         model.list_changes(offices[office], mark, sender)
       }
+      :history(office, form, after, sender) =>
+        model.list_history((offices[office], form), after, sender)
     })
   }
 
   for office in offices {
-    for form in 0..4 { all.push(model.show((office, form), :habib)) }
+    for form in 0..4 {
+      all.push(model.show((office, form), :habib))
+      all.push(model.list_history((office, form), 0, :habib))
+    }
+
     all.push(model.list_changes(office, 0, :habib))
   }
 
@@ -382,6 +392,48 @@ fn Model.list_changes(self, office: Code, after: Int, sender: Sender) -> Exchang
   }
 
   Exchange { sender, request: "CHANGES {office}{after_text(after)}", reply }
+}
+
+fn Model.list_history(self, id: FormId, after: Int, sender: Sender) -> Exchange {
+  var lines = List<Text>()
+  for at, change in @accepted {
+    if change.id == id {
+      lines.push("{lines.size + 1} {history_text(change, @outcomes[at])}")
+    }
+  }
+
+  reply = if not sender.may_read(id.0) {
+    "ERR denied"
+  } else if lines.is_empty() {
+    "ERR no_such_form"
+  } else {
+    page_text(lines[min(after, lines.size)..])
+  }
+
+  Exchange { sender, request: "HISTORY {id.0} {id.1}{after_text(after)}", reply }
+}
+
+// A scene begins on this day.
+const scene_day = "2027-03-01"
+
+fn history_text(change: Change, left: Row) -> Text {
+  action = match change.action {
+    :register(_) => "REGISTER"
+    :correct(_) => "CORRECT"
+    :decide(_, :new) => "NEW"
+    :decide(_, :same(_)) => "SAME"
+    :decide(_, :reject) => "REJECT"
+  }
+
+  outcome: Text = match left.standing {
+    :issued => "ISSUED {number.format(left.serial else panic("it's issued"))}"
+    :held => "HELD -"
+    :duplicate(serial) => "DUPLICATE {number.format(serial)}"
+    :rejected => "REJECTED -"
+  }
+
+  text = "{scene_day} {rightful_sender(change).name} {action} {outcome}"
+  if change.action is :decide(_, _) { text } else { "{text} {details_text(left.birth)}" }
 }
 
 fn after_text(after: Int) -> Text {

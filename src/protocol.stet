@@ -3,9 +3,9 @@ part protocol_spec
 
 import time
 import ./birth { Birth, BirthOrder, Code, Parent }
-import ./forms { Form, FormId, FormNumber, Mark, Revision }
-import ./number
-import ./state { Decision }
+import ./forms { Form, FormId, FormNumber, Mark, Revision, Standing }
+import ./number { Serial }
+import ./state { Decision, Entry }
 
 // This fits in one packet on any link that can carry IPv6.
 pub const max_datagram_size = 1200
@@ -28,6 +28,7 @@ pub type Request =
   | queue(after: FormId?)
   | matches(FormId, after: FormId?)
   | changes(office: Code, after: Mark)
+  | history(FormId, after: Revision)
 
 // Says which part of a request couldn't be read.
 pub type Malformed =
@@ -80,6 +81,8 @@ pub fn parse(words: [Str]) -> Request fails Malformed {
     ["QUEUE", ..] => :queue(parse_cursor(words[1..]))
     ["MATCHES", office, form, ..] => :matches(parse_id(office, form), parse_cursor(words[3..]))
     ["CHANGES", office, ..] => :changes(parse_office(office), parse_after(words[2..], :bad_mark))
+    ["HISTORY", office, form, ..] =>
+      :history(parse_id(office, form), parse_after(words[3..], :bad_revision))
     else => fail :bad_request
   }
 }
@@ -160,20 +163,45 @@ pub fn describe(id: FormId, form: Form) -> Text {
     :rejected => result == "REJECTED {id.0} {id.1} {form.revision}"
   }
 
-  word = match form.standing {
+  text = "{describe_standing(form.standing)} {id.0} {id.1} {form.revision}"
+  if form.number() is some(serial) { "{text} {number.format(serial)}" } else { text }
+}
+
+fn describe_standing(standing: Standing) -> Str {
+  match standing {
     :issued => "ISSUED"
     :held => "HELD"
     :duplicate(_) => "DUPLICATE"
     :rejected => "REJECTED"
   }
+}
 
-  text = "{word} {id.0} {id.1} {form.revision}"
-  if form.number() is some(serial) { "{text} {number.format(serial)}" } else { text }
+fn describe_birth(birth: Birth) -> Text {
+  Birth { date, place, mother, father, order } = birth
+  "{date} {place} {mother else "-"} {father else "-"} {order}"
 }
 
 pub fn describe_in_full(id: FormId, form: Form) -> Text {
-  Birth { date, place, mother, father, order } = form.birth
-  "{describe(id, form)} {date} {place} {mother else "-"} {father else "-"} {order}"
+  "{describe(id, form)} {describe_birth(form.birth)}"
+}
+
+// Words a line of history. `own` is the form's own serial, if it has been issued one by now.
+fn describe_entry(office: Code, own: Serial?, revision: Revision, entry: Entry) -> Text {
+  day: Text = if entry.day is some(known) { "{known}" } else { "-" }
+  outcome: Text = if entry.standing is some(standing) {
+    given: Text = if standing.number(own) is some(serial) { number.format(serial) } else { "-" }
+    "{describe_standing(standing)} {given}"
+  } else {
+    "- -"
+  }
+
+  match entry.action {
+    :register(birth) => "{revision} {day} {office} REGISTER {outcome} {describe_birth(birth)}"
+    :correct(birth) => "{revision} {day} {office} CORRECT {outcome} {describe_birth(birth)}"
+    :decide(registrar, :new) => "{revision} {day} {registrar} NEW {outcome}"
+    :decide(registrar, :same(_)) => "{revision} {day} {registrar} SAME {outcome}"
+    :decide(registrar, :reject) => "{revision} {day} {registrar} REJECT {outcome}"
+  }
 }
 
 pub fn describe_page(rows: [(FormId, Form)]) -> Text {
@@ -188,6 +216,10 @@ pub fn describe_page(rows: [(FormId, Form)]) -> Text {
 
 pub fn describe_changes(rows: [(FormId, Form)]) -> Text {
   page_of(rows.map(((id, form)) => "{form.mark} {describe_in_full(id, form)}"))
+}
+
+pub fn describe_history(id: FormId, form: Form, rows: [(Revision, Entry)]) -> Text {
+  page_of(rows.map(((revision, entry)) => describe_entry(id.0, form.serial, revision, entry)))
 }
 
 // Lists the first `page_size` lines, and says whether there are more.

@@ -11,6 +11,9 @@ test "a malformed request says which part is wrong" {
   expect read("REGISTER savar 1 2027-01-03 savar m-1 f1 1") fails :bad_parent
   expect read("REGISTER savar 1 2027-01-03 savar m1 M1 1") fails :bad_parent
   expect read("REGISTER savar 1 2027-01-03 savar m1 f1 {each(0, 100)}") fails :bad_order
+  expect read("HISTORY {each("savar", "savar 1 1", "savar 1 AFTER")}") fails :bad_request
+  expect read("HISTORY savar x AFTER x") fails :bad_form
+  expect read("HISTORY savar 1 AFTER -1") fails :bad_revision
   expect read("DECIDE savar 1 x NEW") fails :bad_revision
   expect read("DECIDE savar 1 1 SAME 10000000016 x") fails :bad_revision
   expect read("DECIDE savar 1 1 SAME 10000000016 1 1") fails :bad_request
@@ -46,11 +49,17 @@ test "the longest page fits in a datagram" {
   }
 
   rows = List.filled(page_size + 1, (id, form))
-  expect "{long} {each(describe_page(rows), describe_changes(rows))}\n".size <= max_datagram_size
+  entry = Entry { action: :register(birth), day: birth.date, standing: form.standing }
+  history = describe_history(id, form, List.filled(page_size + 1, (form.revision, entry)))
+  for page in [describe_page(rows), describe_changes(rows), history] {
+    expect "{long} {page}\n".size <= max_datagram_size
+  }
 }
 
 test "no datagram makes the reader panic" (datagram: List<u8>, words: List<Text>) {
   _ = open(datagram)
-  verb = each("REGISTER", "CORRECT", "DECIDE", "SHOW", "QUEUE", "MATCHES", "CHANGES")
-  _ = read("{verb} {each("", "savar 1", "savar 1 1", "savar AFTER")} {words.join(" ")}") catch _ {}
+  verb = each("REGISTER", "CORRECT", "DECIDE", "SHOW", "QUEUE", "MATCHES", "CHANGES", "HISTORY")
+  _ = read(
+    "{verb} {each("", "savar 1", "savar 1 1", "savar AFTER", "savar 1 AFTER")} {words.join(" ")}"
+  ) catch _ {}
 }

@@ -41,6 +41,10 @@ pub spec fn asks_for(words: [Str], request: Request) -> Bool {
       and words[0] == "CHANGES"
       and words[1].lower_ascii() == office
       and gives_count(words[2..], after)
+    :history(id, after) => words.size >= 3
+      and words[0] == "HISTORY"
+      and names_form(words[1], words[2], id)
+      and gives_count(words[3..], after)
   }
 }
 

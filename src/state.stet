@@ -5,7 +5,7 @@ import time
 import server/saved_state
 import server/store
 import ./birth { Birth, Code, is_same_child, resembles }
-import ./forms { Form, FormId, FormNumber, Forms, Mark, Revision, Search }
+import ./forms { Form, FormId, FormNumber, Forms, Mark, Revision, Search, Standing }
 import ./number { Serial }
 
 // The most revisions that an office's forms may have in all, so that one office can't fill the
@@ -30,6 +30,26 @@ pub data Change {
   original_revision: Revision = 1,  // for a merge, what the registrar saw of the number's form
 }
 
+// A line of a form's history: an action, the day that it was accepted, and the standing that it
+// left. An issued form's number needn't be here, since it never gets another.
+pub data Entry { action: Action, day: time.Date?, standing: Standing? }
+
+pub Entry is store.Row {
+  version = 2
+
+  // Older data has just the action, which tells the standing only if it's a decision.
+  fn upgrade(take old: Action) -> Entry {
+    standing: Standing? = match old {
+      :register(_) | :correct(_) => none
+      :decide(_, :new) => :issued
+      :decide(_, :same(serial)) => :duplicate(serial)
+      :decide(_, :reject) => :rejected
+    }
+
+    Entry { action: old, day: none, standing }
+  }
+}
+
 // The form that a serial was issued to.
 data Owner { form: FormId }
 
@@ -39,7 +59,7 @@ pub type State {
 
   // What was done to each revision of each form. It's kept for ever, so that a retransmission is
   // known however late it comes.
-  history: store.Table<(Code, FormNumber, Revision), Action> = store.Table(),
+  history: store.Table<(Code, FormNumber, Revision), Entry> = store.Table(),
 }
 
 pub State is store.Tables
@@ -165,6 +185,13 @@ pub fn State.changes(self, office: Code, after: Mark, limit: Size) -> List<(Form
   @forms.all_by(it => it.mark).under(office).after((office, after)).limit(limit).to_list()
 }
 
+// Lists up to `limit` of a form's revisions that are above `after`, with what led to each.
+pub fn State.past(self, id: FormId, after: Revision, limit: Size) -> List<(Revision, Entry)> {
+  // An entry is kept under the revision that it was applied to.
+  rows = @history.all().under(id).from((id.0, id.1, after)).limit(limit).to_list()
+  rows.map(((key, entry)) => (Revision(key.2 + 1), entry))
+}
+
 // Each accepted change is one row of the history, so that's the office's count.
 fn State.latest_mark(self, office: Code) -> Mark { @history.count_under(office) }
 
@@ -185,14 +212,14 @@ pub fn State.apply(edit self, change: Change, today: time.Date, quota: Int = off
     fails Refusal {
   spec key = (change.id.0, change.id.1, change.revision)
   spec was = (old @forms).row(change.id)
-  spec is_new = (old @history).row(key) != change.action
+  spec is_new = (old @history).row(key)?.action != change.action
 
   // A request that's accepted is remembered, and sending it again changes nothing.
   claim if succeeds {
-    @history.row(key) == change.action and @forms.row(change.id) == result
+    @history.row(key)?.action == change.action and @forms.row(change.id) == result
   }
 
-  claim if (old @history).row(key) == change.action {
+  claim if (old @history).row(key)?.action == change.action {
     identical(self, old self) and succeeds == (was is not none)
   }
 
@@ -309,7 +336,7 @@ pub fn State.apply(edit self, change: Change, today: time.Date, quota: Int = off
   claim if (old self).is_valid() { @is_valid() }
 
   Change { id, revision, action, original_revision } = change
-  if @history.get((id.0, id.1, revision)) == action { return @form(id) }
+  if @history.get((id.0, id.1, revision))?.action == action { return @form(id) }
 
   // These come second, so that a retransmission is answered even if it would now be refused.
   if action is :register(birth) | :correct(birth) {
@@ -329,7 +356,7 @@ pub fn State.apply(edit self, change: Change, today: time.Date, quota: Int = off
 
   // So the insert can't panic, which would refuse the request without breaking a claim.
   prove if (old self).is_valid() { @history.row(key) is none }
-  @history.insert((id.0, id.1, revision), action)
+  @history.insert((id.0, id.1, revision), Entry { action, day: today, standing: form.standing })
   @forms.put(id, form)
   form
 }

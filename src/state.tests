@@ -37,6 +37,8 @@ test "an office that's full is still told of decisions, and of no other office's
   expect state.apply(filing("savar", 2), today, quota: 1) fails :full
   expect rejected.mark == 2 and state.changes("savar", each(0, 1), 9) == [(decision.id, rejected)]
   expect state.changes("savar", 3, 9) fails :no_such_mark
+  expect state.past(decision.id, 1, 9)
+    == [(2, Entry { action: decision.action, day: today, standing: :rejected })]
 }
 
 test "older forms get the same marks however the work is split up, and nothing else changes" {
@@ -62,6 +64,11 @@ test "older forms get the same marks however the work is split up, and nothing e
   while state.mark_old_forms(batch) {}
 
   for (id, mark) in marks { expect state.form(id) == Form { ..before.form(id), mark } }
+}
+
+test "an older NEW is known to have left its form issued" {
+  action = Action.decide("nasrin", :new)
+  expect Entry.upgrade(action) == Entry { action, day: none, standing: :issued }
 }
 
 // Returns whether the store's rules allow this edit, once Savar's form 1 has the first number.

@@ -59,6 +59,20 @@ try:
         expect(caller, request, standing)
     expect("nasrin", "QUEUE", "LIST 0 END")
 
+    # Its forms have marks, and its revisions have as much history as was saved.
+    expect(
+        "teknaf",
+        "CHANGES teknaf AFTER 2",
+        f"LIST 2 END\n3 ISSUED teknaf 2 1 10000000042 {KARIM}"
+        "\n5 ISSUED teknaf 3 2 10000000050 1026-05-01 teknaf m3 f3 1",
+    )
+    expect(
+        "teknaf",
+        "HISTORY teknaf 3",
+        "LIST 2 END\n1 - teknaf REGISTER - - 2026-05-01 teknaf m3 f3 1"
+        "\n2 - teknaf CORRECT - - 1026-05-01 teknaf m3 f3 1",
+    )
+
     # A form with an impossible year can be shown, decided, and corrected to a good date only.
     expect("savar", "SHOW savar 1", "ISSUED savar 1 1 10000000016 0027-01-03 savar m5 f5 1")
     expect("savar", "CORRECT savar 1 1 0027-01-03 dhaka m5 f5 1", "ERR old_date")
