@@ -825,6 +825,56 @@ test "whatever fails, a decision and a correction are each made once" {
   })
 }
 
+// What Savar knows of its forms from CHANGES: the last mark that it received, and each form's line.
+type LocalCopy { mark: Int = 0, forms: Map<Text, Text> = Map() }
+
+// Asks for the next page, and returns whether it came and said END.
+fn LocalCopy.read_page(edit self, link: Int) -> Bool {
+  lines = send("savar", "CHANGES savar AFTER {@mark}", link).lines()
+  heading = lines.first() else return false
+  expect heading.starts_with("LIST ")
+  for line in lines[1..] {
+    [mark, _, _, form, ..] = line.words().list()[..] else panic("it's a form's line")
+    @mark = mark.to_int() else panic("it begins with a mark")
+    @forms[form] = line.trim_prefix("{mark} ")
+  }
+
+  heading.ends_with("END")
+}
+
+test "whatever fails while its forms change, an office that catches up has them as they stand" {
+  with_server(() => {
+    for form in 2..=7 { _ = send("savar", "REGISTER savar {form} {child(form)}") }
+
+    decision = "DECIDE savar 2 1 REJECT"
+    correction = "CORRECT savar 3 1 {rina}"
+    var local = LocalCopy {}
+    _ = simulate(
+      () => tasks.all(
+        () => {
+          for link in 1..=2 { _ = local.read_page(link) }
+        },
+        () => send("nasrin", decision),
+        () => send("savar", correction),
+      )
+    )
+    power_loss()
+    start([])
+
+    // If a mark that Savar was told had been lost, this form would now take it and be missed.
+    _ = send("savar", "REGISTER savar 8 {child(8)}", link: 3)
+    _ = send("nasrin", decision, link: 3)
+    _ = send("savar", correction, link: 3)
+    expect local.read_page(3) or local.read_page(3)
+    expect local.mark == 9 and local.forms.size == 7
+    for form, line in local.forms { expect send("habib", "SHOW savar {form}") == line }
+
+    for form in 2..=3 {
+      expect send("habib", "HISTORY savar {form}").starts_with("LIST 2 END")
+    }
+  })
+}
+
 // ## What an office can find out
 
 // Returns all that Teknaf is told as it pries, once these requests have been accepted.

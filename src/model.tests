@@ -2,7 +2,7 @@
 // model has no indexes, and calls none of the desk's code but `number.format`.
 import time
 import ./birth { Birth, BirthOrder, Code, Parent }
-import ./forms { FormId, Revision, Standing }
+import ./forms { Form, FormId, Mark, Revision, Standing }
 import ./number { Serial }
 import ./state { Action, Change, Refusal, State }
 
@@ -251,6 +251,27 @@ test "a registrar is shown why a form lost its number, and all who'd share it" (
         }
       }
     }
+  }
+}
+
+test "an office that reads pages between changes has all its forms at each end" (
+  steps: [(Step, Four); 60],
+) {
+  var register = State.new(), model = Model {}
+  var known = Map<FormId, Form>(), mark: Mark = 0
+  for (step, page_size) in steps {
+    change = model.change_for(step) else continue
+    _ = model.apply(change)
+    _ = register.apply(change, today) catch _ { continue }
+
+    // With a size of 0, the page is lost.
+    page = register.changes("savar", mark, page_size)
+    for (id, form) in page {
+      known[id] = form
+      mark = form.mark
+    }
+
+    if page.size < page_size { expect known == register.forms.all().under("savar").to_map() }
   }
 }
 

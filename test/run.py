@@ -13,7 +13,7 @@ import time
 FORMS = int(sys.argv[1]) if len(sys.argv) > 1 else 10_000
 PORT = int(os.environ["PORT"])
 IN_FLIGHT = 64
-OFFICES = ["savar", "teknaf", "khulna", "bhola", "feni"]
+OFFICES = ["savar", "teknaf", "khulna", "bhola", "feni", "sylhet"]
 
 
 def token(name):
@@ -101,6 +101,34 @@ def seconds_to_correct(forms):
     return [min(each) for each in times.values()]
 
 
+def decide_over_and_over(form):
+    """Gives a form at least FORMS revisions. Decisions go in bursts, so some may be stale."""
+    revision = 1
+    while revision < FORMS:
+        with socket.socket(socket.AF_INET, socket.SOCK_DGRAM) as link:
+            link.settimeout(30)
+            for i in range(IN_FLIGHT):
+                datagram = f"t {token('nasrin')} DECIDE {form} {revision + i} NEW"
+                link.sendto(datagram.encode(), ("127.0.0.1", PORT))
+            replies = [link.recv(1200).split() for _ in range(IN_FLIGHT)]
+        revision = max(int(reply[4]) for reply in replies if reply[1] == b"ISSUED")
+
+
+def catch_up(office):
+    """Follows CHANGES from the start, and returns its lines."""
+    lines, heading = [], ""
+    with socket.socket(socket.AF_INET, socket.SOCK_DGRAM) as link:
+        link.settimeout(30)
+        while not heading.endswith("END"):
+            mark = lines[-1].split()[0] if lines else 0
+            datagram = f"t {token(office)} CHANGES {office} AFTER {mark}"
+            link.sendto(datagram.encode(), ("127.0.0.1", PORT))
+            heading, *page = link.recv(1200).decode().splitlines()
+            assert heading.startswith("t LIST "), heading
+            lines += page
+    return lines
+
+
 def reports(office):
     """Pairs of twins, who all share a date and a place, as is hardest for the search."""
     return [
@@ -123,6 +151,10 @@ try:
     assert before_kill.items() <= issued.items(), "a reply changed after the kill"
     serials = sorted(int(reply.split()[4][:-1]) for reply in issued.values())
     assert serials == [1_000_000_001 + i for i in range(FORMS)], "a number was skipped or repeated"
+
+    marks, forms = zip(*(line.split(" ", 1) for line in catch_up("savar")))
+    assert marks == tuple(str(i + 1) for i in range(FORMS)), "a mark was skipped or repeated"
+    assert {form.rsplit(" ", 5)[0] for form in forms} == set(issued.values()), "a form was missed"
 
     # The last is a foundling, who resembles every first twin.
     foundling = f"REGISTER teknaf {FORMS - 1} 2020-01-01 dhaka - - 1"
@@ -158,6 +190,13 @@ try:
     ]:
         for page in [request, f"{request} AFTER {middle} {FORMS // 2}"]:
             assert seconds_for(page) < allowed, f"{page} is slow"
+
+    # Sylhet's one form has as many revisions as the other offices have forms.
+    ask("sylhet", ["REGISTER sylhet 1 2023-01-01 sylhet m6 - 1"])
+    decide_over_and_over("sylhet 1")
+    for request in ["CHANGES savar", "HISTORY sylhet 1"]:
+        for after in [0, FORMS // 2, FORMS - 6]:
+            assert seconds_for(f"{request} AFTER {after}") < allowed, f"{request} is slow"
 
     # Nor may a correction visit all the strays that it goes on resembling in the same way.
     by_parent, by_place, alone = seconds_to_correct(
