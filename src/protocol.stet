@@ -224,6 +224,9 @@ pub fn describe_history(id: FormId, form: Form, rows: [(Revision, Entry)]) -> Te
 
 // Lists the first `page_size` lines, and says whether there are more.
 fn page_of(lines: [Text]) -> Text {
+  claim says_more(result) or every line in lines { has_line(result, line) }
+  claim if lines.size > 5 { says_more(result) }
+
   page = lines.first_items(page_size)
   var text = "LIST {page.size} {if lines.size > page.size { "MORE" } else { "END" }}"
   for line in page { text.add("\n{line}") }

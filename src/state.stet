@@ -199,7 +199,17 @@ fn State.latest_mark(self, office: Code) -> Mark { @history.count_under(office) 
 // They count as if each office's revisions had been made one form after another, so no request may
 // be accepted until all have theirs.
 pub fn State.mark_old_forms(edit self, limit: Size) -> Bool {
+  // It changes nothing but the marks of forms that have none.
+  claim identical(self, State { ..old self, forms: @forms })
+  claim every id: FormId {
+    is_same_but_for_first_mark((old @forms).row(id), @forms.row(id))
+  }
+
   for id in @forms.all_by(it => it.unmarked).limit(limit).keys() {
+    invariant every other: FormId {
+      is_same_but_for_first_mark((old @forms).row(other), @forms.row(other))
+    }
+
     mark = @history.all().under(id.0).through(id).count()
     _ = @forms.update(id, form => { form.mark = mark })
   }

@@ -91,3 +91,8 @@ spec fn State.refusal(self, change: Change, today: time.Date, quota: Int) -> Ref
 spec fn State.is_issued(self, id: FormId, serial: Serial) -> Bool {
   @forms.row(id) is some(form) and form.standing is :issued and form.serial == serial
 }
+
+spec fn is_same_but_for_first_mark(was: Form?, now: Form?) -> Bool {
+  was == now
+    or (was is some(unmarked) and now is some(marked) and unmarked == Form { ..marked, mark: 0 })
+}
