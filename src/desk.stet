@@ -14,7 +14,7 @@ const bangladesh_utc_offset = 6h
 const rows_per_page = protocol.page_size + 1
 
 // Few enough for one change to the store.
-const forms_to_mark_at_once = 10_000
+const forms_to_mark_at_once = 1000
 
 // Brings older data up to date, before any datagram is answered. If it's cut short, the next start
 // goes on from there.

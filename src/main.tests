@@ -757,6 +757,31 @@ test "older forms get their marks once, in order of form number, whatever fails 
   })
 }
 
+test "a desk whose forms have their marks starts even if its disk is full" {
+  with_server(files: unmarked_data, () => {
+    start_on_old_data()
+    send_sigterm()
+    set_disk_fault(:full)
+    start_on_old_data()
+    expect send("savar", "CHANGES savar AFTER 2")
+      == page("END", ["3 ISSUED savar 10 1 {first} {rina}"])
+  })
+}
+
+test "a desk that can't save older forms' marks answers nobody until it can" {
+  with_server(files: unmarked_data, () => {
+    send_sigterm()
+    since = checkpoint()
+    set_disk_fault(:full)
+    start_on_old_data()
+    expect since.exit_codes() == [1] and send("savar", "CHANGES savar", link: 1) == ""
+    set_disk_fault(:ok)
+    start_on_old_data()
+    expect send("savar", "CHANGES savar AFTER 2")
+      == page("END", ["3 ISSUED savar 10 1 {first} {rina}"])
+  })
+}
+
 // ## Any requests, from anyone
 
 test "every reply is the one that the model gives, across a restart" (
