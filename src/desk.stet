@@ -164,6 +164,25 @@ fn run(caller: Caller, request: Request) -> Text {
       }
   }
 
+  // CHANGES is answered from what the register lists for that office, and from nothing else.
+  claim if may_send(caller, request) and request is :changes(office, after) and succeeds {
+    any State.changes(_, asked, from) returned rows {
+      asked == office and from == after and result == protocol.describe_changes(rows)
+    }
+  }
+
+  // Unless it says that there are more, it shows every one of the office's forms above the mark.
+  claim if may_send(caller, request) and request is :changes(office, after) {
+    any Database<State>.state returned saved {
+      succeeds == (after <= saved.change_count(office)) and every id: FormId {
+        if succeeds and id.0 == office and saved.forms.row(id) is some(form) and form.mark > after {
+          protocol.says_more(result)
+            or protocol.has_line(result, protocol.describe_change(id, form))
+        }
+      }
+    }
+  }
+
   if not is_allowed(caller, request) { return "ERR denied" }
   match request {
     :register(id, birth) => save(Change { id, revision: 0, action: :register(birth) })

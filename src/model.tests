@@ -265,7 +265,7 @@ test "an office that reads pages between changes has all its forms at each end" 
     _ = register.apply(change, today) catch _ { continue }
 
     // With a size of 0, the page is lost.
-    page = register.changes("savar", mark, page_size)
+    page = register.changes("savar", mark, u8(page_size))
     for (id, form) in page {
       known[id] = form
       mark = form.mark

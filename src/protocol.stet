@@ -214,8 +214,16 @@ pub fn describe_page(rows: [(FormId, Form)]) -> Text {
   page_of(rows.map(((id, form)) => describe_in_full(id, form)))
 }
 
+pub fn describe_change(id: FormId, form: Form) -> Text {
+  "{form.mark} {describe_in_full(id, form)}"
+}
+
 pub fn describe_changes(rows: [(FormId, Form)]) -> Text {
-  page_of(rows.map(((id, form)) => "{form.mark} {describe_in_full(id, form)}"))
+  claim says_more(result)
+    or every (id, form) in rows { has_line(result, describe_change(id, form)) }
+  claim if rows.size > 5 { says_more(result) }
+
+  page_of(rows.map(((id, form)) => describe_change(id, form)))
 }
 
 pub fn describe_history(id: FormId, form: Form, rows: [(Revision, Entry)]) -> Text {

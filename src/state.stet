@@ -102,6 +102,7 @@ pub State is saved_state.Stored {
 
     if not tx.skips_proof {
       proved require if before.is_valid() { after.is_valid() }
+      proved require if before.is_valid() and before.has_sound_marks() { after.has_sound_marks() }
     }
   }
 }
@@ -130,7 +131,19 @@ spec fn State.is_valid(self) -> Bool {
     }
 }
 
-pub proof fn new_state_is_valid() { claim State {}.is_valid() }
+// Each form has a mark that its office's count has reached, and that none of its other forms has.
+spec fn State.has_sound_marks(self) -> Bool {
+  (every id: FormId {
+    if @forms.row(id) is some(form) { 1 <= form.mark <= @change_count(id.0) }
+  })
+    and every a: FormId, b: FormId {
+      if a != b and a.0 == b.0 and @forms.row(a) is some(first) and @forms.row(b) is some(second) {
+        first.mark != second.mark
+      }
+    }
+}
+
+pub proof fn new_state_is_valid() { claim State {}.is_valid() and State {}.has_sound_marks() }
 
 // Two forms have one number only if they have one birth order, and a registrar merged one of them.
 pub proof fn numbers_are_not_shared(state: State, a: FormId, b: FormId) {
@@ -179,10 +192,36 @@ pub fn State.matches(self, id: FormId, after: FormId?, limit: Size) -> List<Form
 }
 
 // Lists up to `limit` of an office's forms whose marks are above `after`, lowest first.
-pub fn State.changes(self, office: Code, after: Mark, limit: Size) -> List<(FormId, Form)>
+pub fn State.changes(self, office: Code, after: Mark, limit: u8) -> List<(FormId, Form)>
     fails Refusal {
+  claim if after > @change_count(office) { fails :no_such_mark } else { succeeds }
+
+  // It lists only that office's forms, as they stand, in order.
+  claim if succeeds {
+    result.size <= limit
+      and (every (id, form) in result {
+        id.0 == office and @forms.row(id) == form and form.mark > after
+      })
+      and every i in 0..result.size, j in 0..i { result[j].1.mark <= result[i].1.mark }
+  }
+
+  // A form that it leaves out is on a later page, for an office that asks after a mark in this one.
+  claim if succeeds {
+    every id: FormId {
+      if id.0 == office
+          and @forms.row(id) is some(form)
+          and form.mark > after
+          and not result.has((id, form)) {
+        result.size == limit
+          and if @has_sound_marks() {
+            every (_, listed) in result { listed.mark < form.mark }
+          }
+      }
+    }
+  }
+
   if after > @latest_mark(office) { fail :no_such_mark }
-  @forms.all_by(it => it.mark).under(office).after((office, after)).limit(limit).to_list()
+  forms.marked_after(@forms, office, after, limit)
 }
 
 // Lists up to `limit` of a form's revisions that are above `after`, with what led to each.
@@ -247,6 +286,14 @@ pub fn State.apply(edit self, change: Change, today: time.Date, quota: Int = off
   // A refusal changes nothing, and no request changes a form other than its own.
   claim if fails { identical(self, old self) }
   claim @forms.differs_only_at(old @forms, change.id)
+
+  // Each accepted change adds one to its own office's count, which becomes the form's mark. So a
+  // form that changes is above every mark that its office has been told.
+  claim if succeeds and is_new { result.mark == (old self).change_count(change.id.0) + 1 }
+  claim every office: Code {
+    added = if succeeds and is_new and office == change.id.0 { 1 } else { 0 }
+    @change_count(office) == (old self).change_count(office) + added
+  }
 
   // No request gives a form a date that's impossible for a birth.
   claim if succeeds and was?.birth.date != result.birth.date {
@@ -344,6 +391,7 @@ pub fn State.apply(edit self, change: Change, today: time.Date, quota: Int = off
   }
 
   claim if (old self).is_valid() { @is_valid() }
+  claim if (old self).is_valid() and (old self).has_sound_marks() { @has_sound_marks() }
 
   Change { id, revision, action, original_revision } = change
   if @history.get((id.0, id.1, revision))?.action == action { return @form(id) }

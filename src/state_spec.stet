@@ -40,6 +40,9 @@ spec fn casts_doubt_on_merges(was: Birth, now: Birth) -> Bool {
 // Serials count up, and none is skipped.
 spec fn State.next_serial(self) -> Int { 1_000_000_001 + @owners.count_in(:all) }
 
+// How many changes to this office's forms have been accepted.
+pub spec fn State.change_count(self, office: Code) -> Int { @history.count_in(:under(office)) }
+
 // Why a request that isn't a retransmission has to be refused, or none if it has to be accepted.
 spec fn State.refusal(self, change: Change, today: time.Date, quota: Int) -> Refusal? {
   id = change.id
