@@ -166,8 +166,13 @@ fn run(caller: Caller, request: Request) -> Text {
 
   // CHANGES is answered from what the register lists for that office, and from nothing else.
   claim if may_send(caller, request) and request is :changes(office, after) and succeeds {
-    any State.changes(_, asked, from) returned rows {
-      asked == office and from == after and result == protocol.describe_changes(rows)
+    any Database<State>.state returned saved {
+      any State.changes(read_from, asked, from) returned rows {
+        identical(read_from, saved.value)
+          and asked == office
+          and from == after
+          and result == protocol.describe_changes(rows)
+      }
     }
   }
 
@@ -179,6 +184,22 @@ fn run(caller: Caller, request: Request) -> Text {
           protocol.says_more(result)
             or protocol.has_line(result, protocol.describe_change(id, form))
         }
+      }
+    }
+  }
+
+  // HISTORY is answered from the form that it names and that form's entries, and from nothing else.
+  claim if may_send(caller, request) and request is :history(id, after) {
+    any Database<State>.state returned saved {
+      match saved.forms.row(id) {
+        some(form) => any State.past(read_from, asked, from) returned rows {
+          identical(read_from, saved.value)
+            and asked == id
+            and from == after
+            and succeeds
+            and result == protocol.describe_history(id, form, rows)
+        }
+        none => fails Refusal.no_such_form
       }
     }
   }
@@ -202,6 +223,8 @@ fn run(caller: Caller, request: Request) -> Text {
 }
 
 fn save(change: Change) -> Text {
+  proved require change.skips_no_revision()
+
   claim before State.apply(_, applied, _, quota) { applied == change and quota == 200_000 }
 
   // The answer describes the form as the change left it, and waits until the store has saved that.

@@ -103,6 +103,9 @@ pub State is saved_state.Stored {
     if not tx.skips_proof {
       proved require if before.is_valid() { after.is_valid() }
       proved require if before.is_valid() and before.has_sound_marks() { after.has_sound_marks() }
+      proved require if before.is_valid() and before.has_whole_history() {
+        after.has_whole_history()
+      }
     }
   }
 }
@@ -143,7 +146,20 @@ spec fn State.has_sound_marks(self) -> Bool {
     }
 }
 
-pub proof fn new_state_is_valid() { claim State {}.is_valid() and State {}.has_sound_marks() }
+// Each revision has an entry. If that says "issued", the form has its number for good, so the line
+// that HISTORY words from the two never changes.
+spec fn State.has_whole_history(self) -> Bool {
+  every office: Code, form_number: FormNumber, revision: Revision {
+    if @forms.row((office, form_number)) is some(form) and revision < form.revision {
+      @history.row((office, form_number, revision)) is some(entry)
+        and if entry.standing == :issued { form.serial is not none }
+    }
+  }
+}
+
+pub proof fn new_state_is_valid() {
+  claim State {}.is_valid() and State {}.has_sound_marks() and State {}.has_whole_history()
+}
 
 // Two forms have one number only if they have one birth order, and a registrar merged one of them.
 pub proof fn numbers_are_not_shared(state: State, a: FormId, b: FormId) {
@@ -225,10 +241,33 @@ pub fn State.changes(self, office: Code, after: Mark, limit: u8) -> List<(FormId
 }
 
 // Lists up to `limit` of a form's revisions that are above `after`, with what led to each.
-pub fn State.past(self, id: FormId, after: Revision, limit: Size) -> List<(Revision, Entry)> {
-  // An entry is kept under the revision that it was applied to.
-  rows = @history.all().under(id).from((id.0, id.1, after)).limit(limit).to_list()
-  rows.map(((key, entry)) => (Revision(key.2 + 1), entry))
+pub fn State.past(self, id: FormId, after: Revision, limit: u8) -> List<(Revision, Entry)>
+    fails Refusal {
+  // It lists just this form's entries, in order, until it's full or has reached the latest.
+  claim match @forms.row(id) {
+    some(form) => succeeds and result.size == min(max(form.revision - after, 0), limit)
+    none => fails :no_such_form
+  }
+
+  claim if succeeds {
+    every i in 0..result.size {
+      result[i].0 == after + i + 1 and @history.row((id.0, id.1, after + i)) == result[i].1
+    }
+  }
+
+  latest = @form(id).revision
+  var page = List<(Revision, Entry)>()
+  for revision in after..latest {
+    invariant page.size == revision - after
+
+    if page.size == limit { break }
+
+    // An entry is kept under the revision that it was applied to.
+    entry = @history.get((id.0, id.1, revision)) else panic("every revision has an entry")
+    page.push((revision + 1, entry))
+  }
+
+  page
 }
 
 // Each accepted change is one row of the history, so that's the office's count.
@@ -286,6 +325,14 @@ pub fn State.apply(edit self, change: Change, today: time.Date, quota: Int = off
   // A refusal changes nothing, and no request changes a form other than its own.
   claim if fails { identical(self, old self) }
   claim @forms.differs_only_at(old @forms, change.id)
+
+  // An accepted change adds one entry to the history, with its day and the standing that it left.
+  claim @history.differs_only_at(old @history, key)
+  claim if succeeds and is_new {
+    (old @history).row(key) is none
+      and @history.row(key)
+        == Entry { action: change.action, day: today, standing: result.standing }
+  }
 
   // Each accepted change adds one to its own office's count, which becomes the form's mark. So a
   // form that changes is above every mark that its office has been told.
@@ -392,6 +439,9 @@ pub fn State.apply(edit self, change: Change, today: time.Date, quota: Int = off
 
   claim if (old self).is_valid() { @is_valid() }
   claim if (old self).is_valid() and (old self).has_sound_marks() { @has_sound_marks() }
+  claim if (old self).is_valid() and (old self).has_whole_history() and change.skips_no_revision() {
+    @has_whole_history()
+  }
 
   Change { id, revision, action, original_revision } = change
   if @history.get((id.0, id.1, revision))?.action == action { return @form(id) }

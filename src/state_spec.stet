@@ -40,6 +40,9 @@ spec fn casts_doubt_on_merges(was: Birth, now: Birth) -> Bool {
 // Serials count up, and none is skipped.
 spec fn State.next_serial(self) -> Int { 1_000_000_001 + @owners.count_in(:all) }
 
+// A new form starts from 0. Any other change is refused unless it names the form's revision.
+pub spec fn Change.skips_no_revision(self) -> Bool { @action is not :register(_) or @revision == 0 }
+
 // How many changes to this office's forms have been accepted.
 pub spec fn State.change_count(self, office: Code) -> Int { @history.count_in(:under(office)) }
 
