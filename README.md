@@ -37,6 +37,8 @@ ask f savar-demo-token-1 CORRECT savar 17 1 2027-01-03 dhaka m501 f772 1
 
 SIGTERM stops it. After the first start, set `DATA_THERE=1`, and it won't start again from the first number if its data goes missing. That doesn't notice an old copy of the data, and **starting from an old copy would issue numbers a second time.**
 
+The first start on data from before CHANGES gives its forms their marks, which takes about 10 seconds for a million. If that's cut short, the next start goes on with it. It needs room on the disk, and the desk won't start until it has that. Earlier builds can't open the data afterwards.
+
 ## The protocol
 A datagram is `TAG TOKEN REQUEST`, in at most 1,200 bytes, with spaces between the words. The tag is up to 32 printable ASCII characters of your choice. The reply begins with it, so use a new one for each request. A datagram gets no reply if it's too long, isn't UTF-8, or has no tag and token.
 
@@ -48,6 +50,8 @@ A datagram is `TAG TOKEN REQUEST`, in at most 1,200 bytes, with spaces between t
 | `DECIDE office form revision SAME number [revision]` | a registrar | Merges it with the birth that has this number |
 | `DECIDE office form revision REJECT` | a registrar | Turns it down |
 | `SHOW office form` | that office, or a registrar | Gives its standing and details |
+| `CHANGES office [AFTER mark]` | that office, or a registrar | Lists its forms that have changed since that mark |
+| `HISTORY office form [AFTER revision]` | that office, or a registrar | Lists what was done to the form, oldest first |
 | `QUEUE [AFTER office form]` | a registrar | Lists the held forms |
 | `MATCHES office form [AFTER office form]` | a registrar | Lists the forms that it resembles, even rejected ones, and those that are merged with it |
 
@@ -60,7 +64,7 @@ A reply gives the form's standing **as it is now**, so sending a held form again
     DUPLICATE office form revision number
     REJECTED office form revision
 
-A list is `LIST count END` or `LIST count MORE`, and then up to five forms, each on a line as SHOW gives it. A number is ten digits and a Damm check digit.
+A list is `LIST count END` or `LIST count MORE`, and then up to five lines. In QUEUE and MATCHES, each is a form as SHOW gives it. A number is ten digits and a Damm check digit.
 
 **Send a request again if you get no reply or `ERR try_again`.** Any other `ERR` means that it changed nothing.
 
@@ -72,6 +76,7 @@ A list is `LIST count END` or `LIST count MORE`, and then up to five forms, each
 | `old_date` | The birth is earlier than 1900-01-01 |
 | `form_in_use` | That form was filed with other details |
 | `no_such_form` | It was never filed |
+| `no_such_mark` | The mark is above the office's count, so the office is out of step with the desk |
 | `stale` | The form, or the one that it's to be merged with, isn't at that revision, so look at it again |
 | `no_such_number` | No other form is ISSUED with that number |
 | `other_order` | The two forms have different birth orders |
@@ -82,9 +87,42 @@ A form is held if it has the birth order of another, even a rejected one, and ei
 - they have a parent in common, and their dates are at most 180 days apart, or
 - they have the same date and place, and there's no mother or father on both to tell them apart.
 
-When an issued form is corrected, that rule leaves out the forms that are merged with it, and the rejected ones that it resembled just before. So rejecting a stray second report doesn't hold up the true form's corrections.
+When an issued form is corrected, that rule leaves out the forms that are merged with it, and the rejected ones that it resembled just before. So rejecting a stray second report doesn't hold up the true form's corrections, even one that brings it closer to the rejected form. HISTORY shows such a correction.
 
 **Only a rejected form's latest details count.** If its office corrects it to other details, it goes back to a registrar, but what it said before holds up nothing.
+
+### Catching up after a link was down
+Each office has its own count of the accepted changes to its forms, from 1: filings, corrections and decisions alike, but not retransmissions or refusals. A form's *mark* is that count at its latest change. CHANGES lists the office's forms whose marks are above the given one, or above 0, lowest first. Each line is the mark, and then the form as SHOW gives it. So a form is listed once, and moves to the end whenever it changes.
+
+1. Ask for `CHANGES office AFTER mark`, with the last mark that you received, or 0 the first time. If no reply comes, ask again.
+2. Save each line over what you had for that form, and then save the last line's mark.
+3. If the list said MORE, ask again. Once it says END, you have every one of your forms as it then stands.
+
+Say that Teknaf's link went down after it had received mark 1, for its held form above:
+
+```bash
+ask g teknaf-demo-token-2 CHANGES teknaf AFTER 1
+# g LIST 1 END
+# 2 DUPLICATE teknaf 5 2 10000000016 2027-01-04 dhaka m501 - 1
+ask h teknaf-demo-token-2 CHANGES teknaf AFTER 2
+# h LIST 0 END
+```
+
+### A form's past
+HISTORY has a line for each revision above the given one, or for all of them:
+
+    revision day sender action standing number [DETAILS]
+
+`day` is the day in Bangladesh when the change was first accepted, and `sender` is the office's or the registrar's name. `action` is REGISTER, CORRECT, NEW, SAME or REJECT, and only the first two have DETAILS. `standing` and `number` are what the change left the form with, and the number is `-` for HELD and REJECTED.
+
+```bash
+ask i teknaf-demo-token-2 HISTORY teknaf 5
+# i LIST 2 END
+# 1 2027-01-07 teknaf REGISTER HELD - 2027-01-04 dhaka m501 - 1
+# 2 2027-01-07 nasrin SAME DUPLICATE 10000000016
+```
+
+A revision from before there was HISTORY has `-` for its day, and if it's a REGISTER or a CORRECT, for its standing and number too.
 
 ## What's proved, and what's only tested
 The proofs take the store's word for how its tables behave and for what it has saved. They're about a register that began empty and that only this program has changed. They say nothing of a request that panics or runs out of time or memory.
@@ -101,25 +139,30 @@ The proofs take the store's word for how its tables behave and for what it has s
 - Twins never resemble each other. Forms with different birth orders never share a number, and two forms share one only if one of them was merged.
 - If a form shares its number with another, an office can't change its date, parents or birth order without putting it under review.
 - A number never moves to another form, and a form never gets a second number of its own. The store also checks this at run time, on every change, and that no request is forgotten.
+- Each accepted change adds one to its own office's count, and that becomes the form's mark. Nothing else changes a count, and no two of an office's forms have one mark.
+- The forms that the register lists for CHANGES are that office's, as they stand, above the given mark and in order. It leaves one out only if the page is full and that form's mark is above all of the page's. So an office that follows the marks passes over none.
+- Each revision has exactly one entry of history, with its action, the day that the register was told it was, and the standing that it left. No entry ever changes. The register lists them for HISTORY in order, and skips none.
 
 **From a datagram to its reply** (src/protocol.stet, src/desk.stet and src/main.stet), these are proved:
 - A request is read as it's written, and one that's well formed is never taken for malformed.
 - A REGISTER, CORRECT or DECIDE passes just that change to the register. If it's accepted, the reply has the standing, revision and number of the form that the store saved. A HELD or REJECTED reply has no number.
 - If the first page of MATCHES says END, it has a line for every form that resembles the one that it names, whatever their standing.
+- CHANGES is refused just when its mark is above the office's count. If a page says END, it has a line for every one of the office's forms above the mark.
 - A reply has its request's tag, and is sent only to that request's sender.
 - Each number that's written is valid, and reads back as the same number. If one digit of a valid number is changed, or two different neighbors are swapped, it's no longer valid.
 
 **Who may do what** is proved too, once the token's owner has been found:
 - A well-formed request that its sender may not make gets `ERR denied`, without a look at the register. An office changes only its own forms, and a decision is saved in the name of the registrar who sent it.
-- An office's SHOW is answered from its own form alone.
+- An office's SHOW is answered from its own form alone. CHANGES is answered from the register's list of that office's forms, and HISTORY from the form that it names and that form's entries.
 - Filing or correcting a form tells an office at most three things about other forms (src/privacy.stet): whether any resembles this one so as to hold it, whether any is merged with it, and, if it's issued a new number, how many were issued before. It isn't told which forms, whose they are or how many, though a form that a registrar has merged shows the number that it was given. That's for one request, and several can add up to more (NOTES.md). It also leaves out how long a reply takes, and `ERR try_again`.
 
 **These are only tested:**
 - Finding a token's owner, and refusing to start with bad tokens.
 - What QUEUE lists, and the rest of what MATCHES does: a list that's longer than a page, merged forms that no longer resemble their original, the order, and that it lists no other form. Also that a page is quick however long the list is, that a registrar may ask for them, the wording of a form's details, and which part a `bad_` error names.
+- The wording of CHANGES' and HISTORY's lines, that a page has the first five that the register listed and says MORE only if there's a sixth, and that it fits in a datagram. Also that a page is quick among many forms or revisions, and that an office catches up through crashes and changes between pages.
 - That correcting a date or a place is quick, even if thousands of copies of the form were rejected. A correction that changes a parent may visit each of them, as any correction visits each form that's merged with its own, and other requests wait meanwhile.
 - That a refusal gets from the register to its reply unchanged, that a reply is sent at all, and which day it is in Bangladesh.
 - The whole server against a slow model. Random requests from offices, registrars and a stranger are sent as datagrams, across a power cut, and every reply has to be the model's. Another test has an office pry at registers that differ only in what it may not learn.
 - That replies stay true through crashes, power cuts, a bad disk and requests that arrive together. These are simulated, and test/run.py kills the built server amid lost and repeated datagrams.
-- That data from an earlier build opens with each form's standing as it was, that its requests are still answered, and that its rejections count (test/old_data.py).
+- That data from an earlier build opens with each form's standing as it was, that its requests are still answered, and that its rejections count (test/old_data.py). Also which marks and history its forms get, even if that first start crashes. It's proved only that giving the marks changes nothing else.
 - That `DATA_THERE=1` stops a desk whose data is missing. test/lost_data.py also removes or empties each of its files in turn. Nothing notices an old copy of the data that's put in its place, or a journal that loses its end between a crash and the next start.
