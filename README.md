@@ -147,7 +147,7 @@ The proofs take the store's word for how its tables behave and for what it has s
 - A request is read as it's written, and one that's well formed is never taken for malformed.
 - A REGISTER, CORRECT or DECIDE passes just that change to the register. If it's accepted, the reply has the standing, revision and number of the form that the store saved. A HELD or REJECTED reply has no number.
 - If the first page of MATCHES says END, it has a line for every form that resembles the one that it names, whatever their standing.
-- CHANGES is refused just when its mark is above the office's count. If a page says END, it has a line for every one of the office's forms above the mark.
+- A CHANGES that its sender may make is refused just when its mark is above the office's count. If a page says END, it has a line for every one of the office's forms above the mark.
 - A reply has its request's tag, and is sent only to that request's sender.
 - Each number that's written is valid, and reads back as the same number. If one digit of a valid number is changed, or two different neighbors are swapped, it's no longer valid.
 

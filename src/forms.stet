@@ -101,6 +101,8 @@ pub fn marked_after(forms: Forms, office: Code, after: Mark, limit: u8) -> List<
   }
 
   walk = forms.all_by(it => it.mark).under(office).after((office, after))
+
+  // The index has each marked form under its mark, so the walk reaches every form that's wanted.
   spec wanted = walk.plan.rows
   prove every id: FormId {
     if forms.row(id) is some(form) and form.mark > 0 {
@@ -115,6 +117,8 @@ pub fn marked_after(forms: Forms, office: Code, after: Mark, limit: u8) -> List<
   }
 
   page = walk.limit(limit).to_list()
+
+  // The page follows the index, so it has every form whose mark is below its last one's.
   spec ids = page.map(row => row.0)
   prove every i in 0..page.size {
     forms.row(ids[i]) == page[i].1 and ids[i].0 == office and page[i].1.mark > after

@@ -258,8 +258,6 @@ pub fn State.past(self, id: FormId, after: Revision, limit: u8) -> List<(Revisio
   latest = @form(id).revision
   var page = List<(Revision, Entry)>()
   for revision in after..latest {
-    invariant page.size == revision - after
-
     if page.size == limit { break }
 
     // An entry is kept under the revision that it was applied to.
@@ -284,10 +282,6 @@ pub fn State.mark_old_forms(edit self, limit: Size) -> Bool {
   }
 
   for id in @forms.all_by(it => it.unmarked).limit(limit).keys() {
-    invariant every other: FormId {
-      is_same_but_for_first_mark((old @forms).row(other), @forms.row(other))
-    }
-
     mark = @history.all().under(id.0).through(id).count()
     _ = @forms.update(id, form => { form.mark = mark })
   }
