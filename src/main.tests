@@ -785,7 +785,7 @@ test "a desk that can't save older forms' marks answers nobody until it can" {
 // ## Any requests, from anyone
 
 test "every reply is the one that the model gives, across a restart" (
-  steps: [DeskStep; 60],
+  steps: [DeskStep; 84],
   restart_at: u8,
 ) {
   exchanges = model.exchanges(steps)
