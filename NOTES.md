@@ -1,7 +1,7 @@
 # Notes
 
 ## Open questions
-None.
+- **Should an office be able to FIND a number that another office's form was issued?** The ticket gives FIND to offices and sets no limit, but doesn't name rule 8. Numbers count up, so any office could read every numbered birth's date, place and parents. So rule 8 is kept, and that FIND gets `ERR denied`. A clerk who's handed another office's certificate has to ask a registrar. If clerks should check those themselves, rule 8 has to say what they may see, such as the standing alone.
 
 ## Rules that must always hold
 1. An accepted request is answered when it's sent again, and never creates another number or changes anything. That's so however late it arrives, even after a restart or a change to the rules.
@@ -17,6 +17,8 @@ None.
 11. An office that starts CHANGES from 0, and always asks after the last mark that it received, has every one of its forms as it then stands on reaching END. That's so whatever is lost, repeated or changed between pages, even across a crash.
 12. Every accepted change has exactly one line of history, and that line never changes.
 13. What an office gets from CHANGES or HISTORY depends on its own forms alone.
+14. No correction, decision or restart makes a number lead FIND to a different form.
+15. FIND changes nothing.
 
 ## Other rules
 - Birth order is the order within one delivery, so a single child is 1. A second report with the wrong order gets a number of its own. A registrar can reject it, but can't merge it until its office has corrected the order.
@@ -24,6 +26,8 @@ None.
 - A refusal isn't remembered, so a late copy of a refused request is accepted if the reason has gone, as when a CORRECT overtakes its REGISTER. It's still made only once.
 - An office may learn what HELD and a new number tell it. With a made-up form it can find out whether a parent has a child on record near a date, and with about nine the exact day. It can then correct those forms, but HISTORY shows a registrar what they said before. Only its quota limits this.
 - A number is a serial that counts up, and a check digit. It holds no date or place, since those can be corrected.
+- An office's FIND gets `ERR denied` if the number was issued to another office's form, even when one of its own is merged with that form. It gets `no_such_number` only if the number was never issued, so a real certificate is never called unknown. The difference tells it how many numbers have been issued, as rule 8 allows.
+- The first serial is 1000000001. A number below that is `bad_number` in FIND as in DECIDE, even if its check digit is right.
 - Requests are the same if they mean the same. The tag, the sender's address, spacing, the case of a code or a parent, and leading zeros in a form's number, a revision or an order don't count. Nor does the revision after SAME's number, once that merge has been made. The same decision from another registrar is `stale`.
 - A merge is `SAME number [revision]`, and is `stale` unless the number's form is at that revision, which is 1 if it's left out.
 - A registrar can decide any form, and not only a held one, so a mistake can be reversed. A form that's made NEW again gets its old number back.
