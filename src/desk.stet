@@ -81,10 +81,12 @@ spec fn may_send(caller: Caller, request: Request) -> Bool {
     :office(own) => match request {
       :register(id, _) | :correct(id, _, _) | :show(id) | :history(id, _) => id.0 == own
       :changes(office, _) => office == own
+      :find(_) => true
       else => false
     }
     :registrar(_) => request is :decide(_, _, _, _)
       | :show(_)
+      | :find(_)
       | :queue(_)
       | :matches(_, _)
       | :changes(_, _)
@@ -111,7 +113,7 @@ spec fn change_for(caller: Caller, request: Request) -> Change? {
       action: :decide(caller.code(), decision),
       original_revision,
     }
-    :show(_) | :queue(_) | :matches(_, _) | :changes(_, _) | :history(_, _) => none
+    :show(_) | :find(_) | :queue(_) | :matches(_, _) | :changes(_, _) | :history(_, _) => none
   }
 }
 
@@ -122,6 +124,7 @@ fn is_allowed(caller: Caller, request: Request) -> Bool {
     :register(id, _) | :correct(id, _, _) => caller == :office(id.0)
     :show(id) | :history(id, _) => caller == :office(id.0) or caller is :registrar(_)
     :changes(office, _) => caller == :office(office) or caller is :registrar(_)
+    :find(_) => true  // Whose form it is can't be known until it has been found.
     :decide(_, _, _, _) | :queue(_) | :matches(_, _) => caller is :registrar(_)
   }
 }
@@ -211,6 +214,14 @@ fn run(caller: Caller, request: Request) -> Text {
     :decide(id, revision, decision, original_revision) =>
       save(Change { id, revision, action: :decide(caller.code(), decision), original_revision })
     :show(id) => protocol.describe_in_full(id, database.state().form(id))
+    :find(serial) => {
+      state = database.state()
+      id = state.owner(serial)
+
+      // Numbers count up, so without this an office could read every other office's births.
+      if not is_allowed(caller, :show(id)) { return "ERR denied" }
+      protocol.describe_in_full(id, state.form(id))
+    }
     :queue(after) => list((state, limit) => state.held(after, limit))
     :matches(id, after) => list((state, limit) => state.matches(id, after, limit))
     :changes(office, after) =>

@@ -718,6 +718,67 @@ test "a correction that brings an issued form closer to a rejected one isn't hel
   })
 }
 
+// ## Finding a form by its number
+
+const third = "10000000034"
+
+test "FIND gives the form that was issued a number, whatever has happened to it since" {
+  with_server(() => {
+    expect send("nasrin", "FIND {first}") == "ERR no_such_number"
+    expect send("savar", "REGISTER savar 9 {rina}") == "ISSUED savar 9 1 {first}"
+    expect send("savar", "REGISTER savar 10 {rinas_twin}") == "ISSUED savar 10 1 {second}"
+    expect send("savar", "FIND {first}") == "ISSUED savar 9 1 {first} {rina}"
+    expect send("savar", "FIND {second}") == "ISSUED savar 10 1 {second} {rinas_twin}"
+
+    // Another form is merged with it.
+    expect send("teknaf", "REGISTER teknaf 1 {rina}") == "HELD teknaf 1 1"
+    expect send("nasrin", "FIND {third}") == "ERR no_such_number"
+    expect send("nasrin", "DECIDE teknaf 1 1 SAME {first}") == "DUPLICATE teknaf 1 2 {first}"
+    expect send("nasrin", "FIND {first}") == "ISSUED savar 9 1 {first} {rina}"
+
+    // It's merged with another.
+    misdated = "2026-01-03 savar m1 f1 2"
+    expect send("savar", "REGISTER savar 11 {misdated}") == "ISSUED savar 11 1 {third}"
+    expect send("nasrin", "DECIDE savar 11 1 SAME {second}") == "DUPLICATE savar 11 2 {second}"
+    expect send("savar", "FIND {third}") == "DUPLICATE savar 11 2 {second} {misdated}"
+    expect send("savar", "FIND {second}") == "ISSUED savar 10 1 {second} {rinas_twin}"
+
+    // It's held, and then issued again.
+    corrected = "2027-01-02 savar m1 f1 1"
+    expect send("savar", "CORRECT savar 9 1 {corrected}") == "HELD savar 9 2"
+    expect send("savar", "FIND {first}") == "HELD savar 9 2 {corrected}"
+    expect send("nasrin", "DECIDE savar 9 2 NEW") == "ISSUED savar 9 3 {first}"
+    power_loss()
+    start([])
+    expect send("habib", "FIND {first}") == "ISSUED savar 9 3 {first} {corrected}"
+
+    // It's rejected. Finding it doesn't add to its office's count.
+    other = "2026-12-01 teknaf m2 f2 1"
+    expect send("teknaf", "REGISTER teknaf 2 {other}") == "ISSUED teknaf 2 1 10000000042"
+    expect send("nasrin", "DECIDE teknaf 2 1 REJECT") == "REJECTED teknaf 2 2"
+    expect send("teknaf", "FIND 10000000042") == "REJECTED teknaf 2 2 {other}"
+    expect send("teknaf", "CHANGES teknaf AFTER 2")
+      == page("END", ["4 REJECTED teknaf 2 2 {other}"])
+    expect send("teknaf", "CHANGES teknaf AFTER 5") == "ERR no_such_mark"
+
+    expect send("savar", "FIND 10000000061") == "ERR bad_number"
+    expect send("savar", "FIND 1000000001") == "ERR bad_number"
+    expect send("nasrin", "FIND 10000000050") == "ERR no_such_number"
+    expect send("savar", "FIND") == "ERR bad_request"
+    expect send("savar", "FIND {first} 1") == "ERR bad_request"
+  })
+}
+
+test "an office can't find another's form, even one that its own is merged with" {
+  with_held_form(() => {
+    expect send("teknaf", "FIND {first}") == "ERR denied"
+    expect send("nasrin", "DECIDE teknaf 5 1 SAME {first}") == "DUPLICATE teknaf 5 2 {first}"
+    expect send("teknaf", "FIND {first}") == "ERR denied"
+    expect send("teknaf", "FIND {second}") == "ERR no_such_number"
+    expect send("stranger", "FIND {each(first, second)}") == "ERR denied"
+  })
+}
+
 // ## Data from before there were marks
 
 // The build of commit 66e06f6 saved this. Savar filed Rina's birth as form 10, and then as form 2,
@@ -928,6 +989,9 @@ fn told_to_teknaf(hidden: [(Text, Text)]) -> List<Text> {
         "CHANGES teknaf AFTER 2",
         "HISTORY savar {form}",
         "HISTORY teknaf {form}",
+        "FIND {first}",
+        "FIND {second}",
+        "FIND {third}",
       ] {
         told.push(send("teknaf", request))
       }

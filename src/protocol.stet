@@ -25,6 +25,7 @@ pub type Request =
   | correct(FormId, Revision, Birth)
   | decide(FormId, Revision, Decision, original_revision: Revision)
   | show(FormId)
+  | find(Serial)
   | queue(after: FormId?)
   | matches(FormId, after: FormId?)
   | changes(office: Code, after: Mark)
@@ -78,6 +79,7 @@ pub fn parse(words: [Str]) -> Request fails Malformed {
       :decide(id, decided_revision, decision, original_revision)
     }
     ["SHOW", office, form] => :show(parse_id(office, form))
+    ["FIND", digits] => :find(parse_number(digits))
     ["QUEUE", ..] => :queue(parse_cursor(words[1..]))
     ["MATCHES", office, form, ..] => :matches(parse_id(office, form), parse_cursor(words[3..]))
     ["CHANGES", office, ..] => :changes(parse_office(office), parse_after(words[2..], :bad_mark))
@@ -120,15 +122,15 @@ fn parse_revision(word: Str) -> Revision fails Malformed {
 fn parse_decision(words: [Str]) -> (Decision, Revision) fails Malformed {
   match words {
     ["NEW"] => (:new, 1)
-    ["SAME", digits] => (parse_merge(digits), 1)
-    ["SAME", digits, revision] => (parse_merge(digits), parse_revision(revision))
+    ["SAME", digits] => (:same(parse_number(digits)), 1)
+    ["SAME", digits, revision] => (:same(parse_number(digits)), parse_revision(revision))
     ["REJECT"] => (:reject, 1)
     else => fail :bad_request
   }
 }
 
-fn parse_merge(digits: Str) -> Decision fails Malformed {
-  :same(number.parse(digits) else fail :bad_number)
+fn parse_number(digits: Str) -> Serial fails Malformed {
+  number.parse(digits) else fail :bad_number
 }
 
 fn parse_birth(words: [Str]) -> Birth fails Malformed {

@@ -20,6 +20,14 @@ test "a malformed request says which part is wrong" {
   expect read("DECIDE savar 1 1 {each("", "SAME", "NEW 1", "MERGE")}") fails :bad_request
 }
 
+test "FIND reads a number as DECIDE does, and takes nothing else" {
+  expect read("FIND 10000000016") == :find(number.first_serial)
+  expect read("FIND {each("", "10000000016 1", "x 1")}") fails :bad_request
+
+  wrong = each("10000000061", "1000000001", "010000000016", "+1000000016", "00000000000", "x")
+  expect read("{each("FIND", "DECIDE savar 1 1 SAME")} {wrong}") fails :bad_number
+}
+
 test "a mark is any whole number, and is 0 if it's left out" {
   expect read("CHANGES Savar") == :changes("savar", 0)
   expect read("CHANGES savar AFTER {"0".repeat(30)}7") == :changes("savar", 7)
@@ -58,7 +66,8 @@ test "the longest page fits in a datagram" {
 
 test "no datagram makes the reader panic" (datagram: List<u8>, words: List<Text>) {
   _ = open(datagram)
-  verb = each("REGISTER", "CORRECT", "DECIDE", "SHOW", "QUEUE", "MATCHES", "CHANGES", "HISTORY")
+  verb =
+    each("REGISTER", "CORRECT", "DECIDE", "SHOW", "FIND", "QUEUE", "MATCHES", "CHANGES", "HISTORY")
   _ = read(
     "{verb} {each("", "savar 1", "savar 1 1", "savar AFTER", "savar 1 AFTER")} {words.join(" ")}"
   ) catch _ {}

@@ -32,6 +32,8 @@ pub spec fn asks_for(words: [Str], request: Request) -> Bool {
         original_revision == 1
       }
     :show(id) => words.size == 3 and words[0] == "SHOW" and names_form(words[1], words[2], id)
+    :find(serial) =>
+      words.size == 2 and words[0] == "FIND" and number.spells(words[1].bytes, serial)
     :queue(after) => words.size >= 1 and words[0] == "QUEUE" and gives_cursor(words[1..], after)
     :matches(id, after) => words.size >= 3
       and words[0] == "MATCHES"

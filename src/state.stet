@@ -176,6 +176,11 @@ pub proof fn numbers_are_not_shared(state: State, a: FormId, b: FormId) {
 
 pub fn State.form(self, id: FormId) -> Form fails Refusal { @forms.get(id) else fail :no_such_form }
 
+// Returns the form that was issued this number as its own, whatever has happened to it since.
+pub fn State.owner(self, serial: Serial) -> FormId fails Refusal {
+  @owners.get(serial)?.form else fail :no_such_number
+}
+
 // Lists up to `limit` held forms in order, from just past `after`.
 pub fn State.held(self, after: FormId?, limit: Size) -> List<FormId> {
   @forms.all_by(it => it.held).after(after).limit(limit).keys()
@@ -501,7 +506,7 @@ fn State.decide(
   match decision {
     :new => @issue(id, form)
     :same(serial) => {
-      owner = @owners.get(serial)?.form else fail :no_such_number
+      owner = @owner(serial)
       original = @form(owner)
       if owner == id or original.standing is not :issued { fail :no_such_number }
       if original.revision != original_revision { fail :stale }
