@@ -846,7 +846,7 @@ test "a desk that can't save older forms' marks answers nobody until it can" {
 // ## Any requests, from anyone
 
 test "every reply is the one that the model gives, across a restart" (
-  steps: [DeskStep; 84],
+  steps: [DeskStep; 96],
   restart_at: u8,
 ) {
   exchanges = model.exchanges(steps)
@@ -908,6 +908,25 @@ test "whatever fails, a decision and a correction are each made once" {
 
     expect send("nasrin", decision, link: 1) == "ISSUED teknaf 5 2 {second}"
     expect send("savar", correction, link: 1) == "ISSUED savar 17 2 {first}"
+  })
+}
+
+test "whatever fails, a number that has led to a form goes on leading to it" {
+  with_server(() => {
+    (_, found) = simulate(
+      () => tasks.all(
+        () => send("savar", "REGISTER savar 17 {rina}"),
+        () => List.filled_by(2, link => send("nasrin", "FIND {first}", link)),
+      )
+    )
+    power_loss()
+    start([])
+
+    // If the form that was found had been lost, this one would now take its number.
+    expect send("teknaf", "REGISTER teknaf 1 {karim}").starts_with("ISSUED")
+    for reply in found {
+      expect reply is "" | "ERR no_such_number" or reply == send("habib", "FIND {first}")
+    }
   })
 }
 

@@ -285,6 +285,7 @@ pub type DeskStep =
   | change(Step)  // from the one who may send it
   | change_as_anyone(Step, Sender)
   | show(Two, Four, Sender)
+  | find(serial: Four, Sender)
   | matches(Two, Four, Sender)
   | queue(Sender)
   | changes(Two, after: u8, Sender)
@@ -304,6 +305,7 @@ pub fn exchanges(steps: [DeskStep]) -> List<Exchange> {
       }
       :change_as_anyone(inner, sender) => model.send(model.change_for(inner) else continue, sender)
       :show(office, form, sender) => model.show((offices[office], form), sender)
+      :find(nth, sender) => model.find(1_000_000_001 + nth, sender)
       :matches(office, form, sender) => model.list_matches((offices[office], form), sender)
       :queue(sender) => model.queue(sender)
       :changes(office, after, sender) => {
@@ -323,6 +325,9 @@ pub fn exchanges(steps: [DeskStep]) -> List<Exchange> {
 
     all.push(model.list_changes(office, 0, :habib))
   }
+
+  // The eight forms can't have been issued the ninth number.
+  for nth in 0..9 { all.push(model.find(Serial(1_000_000_001 + nth), :habib)) }
 
   all
 }
@@ -376,6 +381,18 @@ fn Model.show(self, id: FormId, sender: Sender) -> Exchange {
   }
 
   Exchange { sender, request: "SHOW {id.0} {id.1}", reply }
+}
+
+fn Model.find(self, serial: Serial, sender: Sender) -> Exchange {
+  reply = if @rows.first_where(row => row.serial == serial) is some(row) {
+    @show(row.id, sender).reply
+  } else if sender == :stranger {
+    "ERR denied"
+  } else {
+    "ERR no_such_number"
+  }
+
+  Exchange { sender, request: "FIND {number.format(serial)}", reply }
 }
 
 fn Model.list_matches(self, id: FormId, sender: Sender) -> Exchange {

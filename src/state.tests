@@ -41,6 +41,13 @@ test "an office that's full is still told of decisions, and of no other office's
     == [(2, Entry { action: decision.action, day: today, standing: :rejected })]
 }
 
+test "an office that's full can still find its forms" {
+  var state = State {}
+  _ = state.apply(filing("savar", 1), today, quota: 1)
+  expect state.apply(filing("savar", 2), today, quota: 1) fails :full
+  expect state.owner(number.first_serial) == ("savar", 1)
+}
+
 test "older forms get the same marks however the work is split up, and nothing else changes" {
   var state = State {}
   marks: List<(FormId, Mark)> = [

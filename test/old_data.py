@@ -73,6 +73,13 @@ try:
         "\n2 - teknaf CORRECT - - 1026-05-01 teknaf m3 f3 1",
     )
 
+    # Its numbers lead to their forms, even those that were rejected.
+    expect("savar", "FIND 10000000027", f"REJECTED savar 2 2 {RINA}")
+    expect("nasrin", "FIND 10000000034", f"REJECTED teknaf 1 2 {KARIM}")
+    expect("teknaf", "FIND 10000000042", f"ISSUED teknaf 2 1 10000000042 {KARIM}")
+    expect("savar", "FIND 10000000042", "ERR denied")
+    expect("nasrin", "FIND 10000000069", "ERR no_such_number")
+
     # A form with an impossible year can be shown, decided, and corrected to a good date only.
     expect("savar", "SHOW savar 1", "ISSUED savar 1 1 10000000016 0027-01-03 savar m5 f5 1")
     expect("savar", "CORRECT savar 1 1 0027-01-03 dhaka m5 f5 1", "ERR old_date")

@@ -70,7 +70,7 @@ def ask(caller, requests, stop_after=None):
     return replies
 
 
-def seconds_for(request):
+def seconds_for(request, reply="LIST 5 MORE\n"):
     """How long a registrar's request takes at best, which a busy machine hardly changes."""
     times = []
     with socket.socket(socket.AF_INET, socket.SOCK_DGRAM) as link:
@@ -78,7 +78,7 @@ def seconds_for(request):
         for _ in range(50):
             began = time.monotonic()
             link.sendto(f"t {token('nasrin')} {request}".encode(), ("127.0.0.1", PORT))
-            assert link.recv(1200).startswith(b"t LIST 5 MORE\n"), request
+            assert link.recv(1200).startswith(f"t {reply}".encode()), request
             times.append(time.monotonic() - began)
     return min(times)
 
@@ -156,6 +156,11 @@ try:
     assert marks == tuple(str(i + 1) for i in range(FORMS)), "a mark was skipped or repeated"
     assert {form.rsplit(" ", 5)[0] for form in forms} == set(issued.values()), "a form was missed"
 
+    # Each number leads to its form. With 200,000 forms, Savar is full by now.
+    finds = [f"FIND {issued[i].split()[4]}" for i in range(FORMS)]
+    shown = {i: f"{issued[i]} {report.split(' ', 3)[3]}" for i, report in enumerate(reports("savar"))}
+    assert ask("savar", finds) == shown, "a number led to another form"
+
     # The last is a foundling, who resembles every first twin.
     foundling = f"REGISTER teknaf {FORMS - 1} 2020-01-01 dhaka - - 1"
     held = ask("teknaf", reports("teknaf")[:-1] + [foundling])
@@ -190,6 +195,10 @@ try:
     ]:
         for page in [request, f"{request} AFTER {middle} {FORMS // 2}"]:
             assert seconds_for(page) < allowed, f"{page} is slow"
+
+    # Nor may FIND look through the forms.
+    for i in [0, FORMS // 2, FORMS - 1]:
+        assert seconds_for(finds[i], shown[i]) < allowed, "FIND is slow"
 
     # Sylhet's one form has as many revisions as the other offices have forms.
     ask("sylhet", ["REGISTER sylhet 1 2023-01-01 sylhet m6 - 1"])
