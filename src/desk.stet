@@ -154,6 +154,47 @@ fn run(caller: Caller, request: Request) -> Text {
     }
   }
 
+  // FIND changes nothing. It gives the form that was issued the number to anyone who may SHOW it.
+  claim if request is :find(serial) {
+    save never called
+      and any Database<State>.state returned saved {
+        every id: FormId {
+          if saved.is_valid()
+              and saved.was_issued(id, serial)
+              and may_send(caller, :show(id))
+              and saved.forms.row(id) is some(form) {
+            succeeds and result == protocol.describe_in_full(id, form)
+          }
+        }
+      }
+  }
+
+  // It says that there's no such number just when no form was ever issued it.
+  claim if request is :find(serial) {
+    any Database<State>.state returned saved {
+      if saved.is_valid() {
+        if any id: FormId { saved.was_issued(id, serial) } {
+          succeeds
+        } else {
+          fails Refusal.no_such_number
+        }
+      }
+    }
+  }
+
+  // Of a number that isn't its own, an office learns only whether that many have been issued.
+  claim if request is :find(serial) and caller is :office(own) {
+    any Database<State>.state returned saved {
+      if saved.is_valid() and not any id: FormId { id.0 == own and saved.was_issued(id, serial) } {
+        if serial < saved.next_serial() {
+          succeeds and result == "ERR denied"
+        } else {
+          fails Refusal.no_such_number
+        }
+      }
+    }
+  }
+
   // Unless the first page of MATCHES says that there are more, it shows every form that resembles
   // the one that it names.
   claim if may_send(caller, request) and request is :matches(id, none) and succeeds {

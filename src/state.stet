@@ -111,11 +111,12 @@ pub State is saved_state.Stored {
 }
 
 // `owners` agrees with the forms, and a duplicate has the birth order of its number's owner. The
-// next serial is free, and so is each form's next place in the history.
-spec fn State.is_valid(self) -> Bool {
+// serials in use are those below the next, and each form's next place in the history is free.
+pub spec fn State.is_valid(self) -> Bool {
   (every serial: Serial {
-    if @owners.row(serial) is some(owner) {
-      @forms.row(owner.form)?.serial == serial and serial < @next_serial()
+    match @owners.row(serial) {
+      some(owner) => @forms.row(owner.form)?.serial == serial and serial < @next_serial()
+      none => serial >= @next_serial()
     }
   })
     and (every office: Code, form_number: FormNumber, revision: Revision {
@@ -434,6 +435,11 @@ pub fn State.apply(edit self, change: Change, today: time.Date, quota: Int = off
           and form.birth.father == result.birth.father
       }
     }
+  }
+
+  // A number that leads to a form goes on leading to it.
+  claim every id: FormId, serial: Serial {
+    if (old self).was_issued(id, serial) { @was_issued(id, serial) }
   }
 
   claim if (old self).is_valid() { @is_valid() }

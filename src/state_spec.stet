@@ -38,7 +38,7 @@ spec fn casts_doubt_on_merges(was: Birth, now: Birth) -> Bool {
 }
 
 // Serials count up, and none is skipped.
-spec fn State.next_serial(self) -> Int { 1_000_000_001 + @owners.count_in(:all) }
+pub spec fn State.next_serial(self) -> Int { 1_000_000_001 + @owners.count_in(:all) }
 
 // A new form starts from 0. Any other change is refused unless it names the form's revision.
 pub spec fn Change.skips_no_revision(self) -> Bool { @action is not :register(_) or @revision == 0 }
@@ -96,6 +96,11 @@ spec fn State.refusal(self, change: Change, today: time.Date, quota: Int) -> Ref
 
 spec fn State.is_issued(self, id: FormId, serial: Serial) -> Bool {
   @forms.row(id) is some(form) and form.standing is :issued and form.serial == serial
+}
+
+// Whether the form was issued this number as its own, whatever its standing is now.
+pub spec fn State.was_issued(self, id: FormId, serial: Serial) -> Bool {
+  @forms.row(id)?.serial == serial
 }
 
 spec fn is_same_but_for_first_mark(was: Form?, now: Form?) -> Bool {
