@@ -50,6 +50,7 @@ A datagram is `TAG TOKEN REQUEST`, in at most 1,200 bytes, with spaces between t
 | `DECIDE office form revision SAME number [revision]` | a registrar | Merges it with the birth that has this number |
 | `DECIDE office form revision REJECT` | a registrar | Turns it down |
 | `SHOW office form` | that office, or a registrar | Gives its standing and details |
+| `FIND number` | the form's office, or a registrar | Gives the form that was issued this number, as SHOW does |
 | `CHANGES office [AFTER mark]` | that office, or a registrar | Lists its forms that have changed since that mark |
 | `HISTORY office form [AFTER revision]` | that office, or a registrar | Lists what was done to the form, oldest first |
 | `QUEUE [AFTER office form]` | a registrar | Lists the held forms |
@@ -78,7 +79,7 @@ A list is `LIST count END` or `LIST count MORE`, and then up to five lines. In Q
 | `no_such_form` | It was never filed |
 | `no_such_mark` | The mark is above the office's count, so the office is out of step with the desk |
 | `stale` | The form, or the one that it's to be merged with, isn't at that revision, so look at it again |
-| `no_such_number` | No other form is ISSUED with that number |
+| `no_such_number` | In DECIDE, no other form is ISSUED with that number. In FIND, it has never been issued |
 | `other_order` | The two forms have different birth orders |
 | `has_duplicates` | Other forms are merged with this one, so it can't be rejected, merged or given another birth order until a registrar decides those again. MATCHES lists them |
 | `full` | The office's forms have 200,000 revisions in all, or the numbers have run out |
@@ -90,6 +91,20 @@ A form is held if it has the birth order of another, even a rejected one, and ei
 When an issued form is corrected, that rule leaves out the forms that are merged with it, and the rejected ones that it resembled just before. So rejecting a stray second report doesn't hold up the true form's corrections, even one that brings it closer to the rejected form. HISTORY shows such a correction.
 
 **Only a rejected form's latest details count.** If its office corrects it to other details, it goes back to a registrar, but what it said before holds up nothing.
+
+### Checking a certificate
+FIND gives the form that was issued the number as its own, as it stands now. If the line says HELD, REJECTED or DUPLICATE, the certificate is in doubt or out of date, and a DUPLICATE line has the number that replaced it. Merging other forms with that form doesn't change the reply. FIND changes nothing and uses no quota.
+
+**An office can find only its own forms.** If the number was issued to another office's form, it gets `ERR denied`, even if one of its own is merged with that form, and a registrar has to check the certificate.
+
+```bash
+ask j savar-demo-token-1 FIND 10000000016
+# j ISSUED savar 17 2 10000000016 2027-01-03 dhaka m501 f772 1
+ask k teknaf-demo-token-2 FIND 10000000016
+# k ERR denied
+ask l nasrin-demo-token-3 FIND 10000000034
+# l ERR no_such_number
+```
 
 ### Catching up after a link was down
 Each office has its own count of the accepted changes to its forms, from 1: filings, corrections and decisions alike, but not retransmissions or refusals. A form's *mark* is that count at its latest change. CHANGES lists the office's forms whose marks are above the given one, or above 0, lowest first. Each line is the mark, and then the form as SHOW gives it. So a form is listed once, and moves to the end whenever it changes.
@@ -148,18 +163,21 @@ The proofs take the store's word for how its tables behave and for what it has s
 - A REGISTER, CORRECT or DECIDE passes just that change to the register. If it's accepted, the reply has the standing, revision and number of the form that the store saved. A HELD or REJECTED reply has no number.
 - If the first page of MATCHES says END, it has a line for every form that resembles the one that it names, whatever their standing.
 - A CHANGES that its sender may make is refused just when its mark is above the office's count. If a page says END, it has a line for every one of the office's forms above the mark.
+- FIND changes nothing. It gives a registrar, or the form's own office, the form that was issued the number, whatever its standing. It's refused as `no_such_number` just when no form ever was.
 - A reply has its request's tag, and is sent only to that request's sender.
 - Each number that's written is valid, and reads back as the same number. If one digit of a valid number is changed, or two different neighbors are swapped, it's no longer valid.
 
 **Who may do what** is proved too, once the token's owner has been found:
-- A well-formed request that its sender may not make gets `ERR denied`, without a look at the register. An office changes only its own forms, and a decision is saved in the name of the registrar who sent it.
+- A well-formed request that its sender may not make gets `ERR denied`, without a look at the register, except that FIND has to look up whose form it is. An office changes only its own forms, and a decision is saved in the name of the registrar who sent it.
 - An office's SHOW is answered from its own form alone. CHANGES is answered from the register's list of that office's forms, and HISTORY from the form that it names and that form's entries.
+- If none of an office's forms was issued a number, all that its FIND tells it is whether that many numbers have been issued: `denied` if so, and `no_such_number` if not.
 - Filing or correcting a form tells an office at most three things about other forms (src/privacy.stet): whether any resembles this one so as to hold it, whether any is merged with it, and, if it's issued a new number, how many were issued before. It isn't told which forms, whose they are or how many, though a form that a registrar has merged shows the number that it was given. That's for one request, and several can add up to more (NOTES.md). It also leaves out how long a reply takes, and `ERR try_again`.
 
 **These are only tested:**
 - Finding a token's owner, and refusing to start with bad tokens.
 - What QUEUE lists, and the rest of what MATCHES does: a list that's longer than a page, merged forms that no longer resemble their original, the order, and that it lists no other form. Also that a page is quick however long the list is, that a registrar may ask for them, the wording of a form's details, and which part a `bad_` error names.
 - The wording of CHANGES' and HISTORY's lines, that a page has the first five that the register listed and says MORE only if there's a sixth, and that it fits in a datagram. Also that a page is quick among many forms or revisions, and that an office catches up through crashes and changes between pages.
+- That FIND is quick among many forms, that a number leads to the same form after a crash or a restart, and that it finds the numbers in older data.
 - That correcting a date or a place is quick, even if thousands of copies of the form were rejected. A correction that changes a parent may visit each of them, as any correction visits each form that's merged with its own, and other requests wait meanwhile.
 - That a refusal gets from the register to its reply unchanged, that a reply is sent at all, and which day it is in Bangladesh.
 - The whole server against a slow model. Random requests from offices, registrars and a stranger are sent as datagrams, across a power cut, and every reply has to be the model's. Another test has an office pry at registers that differ only in what it may not learn.
