@@ -140,47 +140,72 @@ ask i teknaf-demo-token-2 HISTORY teknaf 5
 A revision from before there was HISTORY has `-` for its day, and if it's a REGISTER or a CORRECT, for its standing and number too.
 
 ## What's proved, and what's only tested
-The proofs take the store's word for how its tables behave and for what it has saved. They're about a register that began empty and that only this program has changed. They say nothing of a request that panics or runs out of time or memory.
+The proofs trust the store to keep what it's given. They're about a register that began empty under this build, so data from earlier builds is only tested. They say nothing of a request that panics or runs out of time or memory.
 
-**The register** (src/state.stet) is proved to keep these rules:
-- An accepted request is never forgotten, and applying it again succeeds and changes nothing. A refused one changes nothing either.
-- A request is accepted unless one of the errors from `future_date` to `full` applies, and then it's refused for that reason.
-- No request gives a form a date before 1900, or after the day that the register is told it is.
-- A new form or a correction is saved as it was sent. It's held if it resembles another form by the rule above, leaving out, for a correction, those that are merged with it and the rejected ones that it resembled just before. The search for such forms misses none.
-- Otherwise a new form is issued the next number. A corrected form keeps its number and stays issued, unless it wasn't issued, or others are merged with it and the correction changes its date or a parent, or its place if it names no parent. Then it's held.
-- A decision gives the form the standing and the number that the registrar asked for, and leaves its details alone. A merge is made only if both forms are at the revisions that the registrar gave.
-- Only a DECIDE merges a form or takes it out of review, and no request changes a form other than the one that it names.
-- No request of an office's leaves a form with a number while it resembles a rejected one, unless it had that number and resembled that form just before.
-- Twins never resemble each other. Forms with different birth orders never share a number, and two forms share one only if one of them was merged.
-- If a form shares its number with another, an office can't change its date, parents or birth order without putting it under review.
-- A number never moves to another form, and a form never gets a second number of its own. The store also checks this at run time, on every change, and that no request is forgotten.
+**For SHOW, FIND and the lists, the proofs cover only which forms are picked.** Writing each line, with the right standing, number, mark and details, is only tested.
+
+### Proved: the register
+These are in src/state.stet.
+
+Requests:
+- An accepted request is never forgotten. Sending it again succeeds and changes nothing.
+- A refused request changes nothing. The refusal isn't remembered, so a late copy may be accepted once the reason has gone.
+- A change is accepted unless one of the errors from `future_date` to `full` applies, and then it's refused for that reason.
+- No request gives a form a date before 1900 or after today, or changes any form but the one that it names.
+
+Filing and correcting:
+- A new form or a correction is saved as it was sent.
+- A new form is held if it resembles another by the rule above, and otherwise gets the next number. The search misses no form that fits the rule.
+- A corrected form that wasn't issued is held. One that was issued stays so, with the same number, except in two cases, where it's held:
+  - It now resembles another form. Those that are merged with it don't count, nor do rejected ones that it resembled just before.
+  - Others are merged with it, and the correction changes its date or a parent, or its place if it names no parent.
+- No office can get a number for a form that resembles a rejected one. But a form that already had its number and already resembled the rejected one keeps it, and only a rejected form's latest details count.
+
+Decisions:
+- Only a DECIDE merges a form or takes it out of review.
+- A decision gives the form the standing and the number that the registrar asked for, and leaves its details alone.
+- A merge is made only if both forms are at the revisions that the registrar gave.
+
+Numbers:
+- Forms with different birth orders, such as twins', never resemble each other or share a number.
+- Two forms share a number only if a registrar merged one of them.
+- While forms share a number, no office can change the date, parents or birth order of one without putting it under review. A form whose number isn't shared has no such guard.
+- A number never moves to another form, and a form never gets a second number of its own. The store also checks this on every change, and that no request is forgotten.
+
+Marks and history:
 - Each accepted change adds one to its own office's count, and that becomes the form's mark. Nothing else changes a count, and no two of an office's forms have one mark.
-- The forms that the register lists for CHANGES are that office's, as they stand, above the given mark and in order. It leaves one out only if the page is full and that form's mark is above all of the page's. So an office that follows the marks passes over none.
-- Each revision has exactly one entry of history, with its action, the day that the register was told it was, and the standing that it left. No entry ever changes. The register lists them for HISTORY in order, and skips none.
+- For CHANGES, the register picks that office's forms above the given mark, as they stand, lowest first. It skips none, and stops early only when it has enough for a page.
+- Each revision has exactly one entry of history, with its action, its day and the standing that it left. No entry ever changes. For HISTORY, the register picks them in order, and skips none.
 
-**From a datagram to its reply** (src/protocol.stet, src/desk.stet and src/main.stet), these are proved:
-- A request is read as it's written, and one that's well formed is never taken for malformed.
-- A REGISTER, CORRECT or DECIDE passes just that change to the register. If it's accepted, the reply has the standing, revision and number of the form that the store saved. A HELD or REJECTED reply has no number.
+### Proved: from a datagram to its reply
+These are in src/protocol.stet, src/desk.stet, src/main.stet and src/number.stet.
+- Once it's received, a request is read as it's written, and one that's well formed is never taken for malformed.
+- A REGISTER, CORRECT or DECIDE passes just that change to the register. If it's accepted, the reply has the standing, revision and number that were saved. A HELD or REJECTED reply has no number.
 - If the first page of MATCHES says END, it has a line for every form that resembles the one that it names, whatever their standing.
-- A CHANGES that its sender may make is refused just when its mark is above the office's count. If a page says END, it has a line for every one of the office's forms above the mark.
-- FIND changes nothing. It gives a registrar, or the form's own office, the form that was issued the number, whatever its standing. It's refused as `no_such_number` just when no form ever was.
+- If a page of CHANGES says END, it has a line for every one of the office's forms above the mark. A sender who may ask is refused just when the mark is above the office's count.
+- FIND changes nothing. For a registrar or the form's own office, it picks the form that was issued the number, whatever its standing. It says `no_such_number` just when no form ever was.
 - A reply has its request's tag, and is sent only to that request's sender.
-- Each number that's written is valid, and reads back as the same number. If one digit of a valid number is changed, or two different neighbors are swapped, it's no longer valid.
+- Every number that's issued has the right check digit, and reads back as the same number. If one digit is changed, or two different neighbors are swapped, it's no longer valid.
 
-**Who may do what** is proved too, once the token's owner has been found:
-- A well-formed request that its sender may not make gets `ERR denied`, without a look at the register, except that FIND has to look up whose form it is. An office changes only its own forms, and a decision is saved in the name of the registrar who sent it.
-- An office's SHOW is answered from its own form alone. CHANGES is answered from the register's list of that office's forms, and HISTORY from the form that it names and that form's entries.
-- If none of an office's forms was issued a number, all that its FIND tells it is whether that many numbers have been issued: `denied` if so, and `no_such_number` if not.
-- Filing or correcting a form tells an office at most three things about other forms (src/privacy.stet): whether any resembles this one so as to hold it, whether any is merged with it, and, if it's issued a new number, how many were issued before. It isn't told which forms, whose they are or how many, though a form that a registrar has merged shows the number that it was given. That's for one request, and several can add up to more (NOTES.md). It also leaves out how long a reply takes, and `ERR try_again`.
+### Proved: who may do what
+These hold once the token's owner has been found.
+- A well-formed request that its sender may not make gets `ERR denied`. The register isn't even read, except that FIND has to look up whose form it is.
+- An office changes only its own forms, and a decision is saved in the name of the registrar who sent it.
+- An office's SHOW, CHANGES and HISTORY are answered from its own forms and their history alone.
+- If an office FINDs a number that isn't its own, it learns only whether that number has been issued.
+- One REGISTER or CORRECT tells an office at most three things about other forms (src/privacy.stet): whether any is a reason to hold this one, whether any is merged with it, and, if it gets a new number, how many were issued before. A form that a registrar has merged also shows the number that it was given.
 
-**These are only tested:**
-- Finding a token's owner, and refusing to start with bad tokens.
-- What QUEUE lists, and the rest of what MATCHES does: a list that's longer than a page, merged forms that no longer resemble their original, the order, and that it lists no other form. Also that a page is quick however long the list is, that a registrar may ask for them, the wording of a form's details, and which part a `bad_` error names.
-- The wording of CHANGES' and HISTORY's lines, that a page has the first five that the register listed and says MORE only if there's a sixth, and that it fits in a datagram. Also that a page is quick among many forms or revisions, and that an office catches up through crashes and changes between pages.
-- That FIND is quick among many forms, that a number leads to the same form after a crash or a restart, and that it finds the numbers in older data.
-- That correcting a date or a place is quick, even if thousands of copies of the form were rejected. A correction that changes a parent may visit each of them, as any correction visits each form that's merged with its own, and other requests wait meanwhile.
-- That a refusal gets from the register to its reply unchanged, that a reply is sent at all, and which day it is in Bangladesh.
-- The whole server against a slow model. Random requests from offices, registrars and a stranger are sent as datagrams, across a power cut, and every reply has to be the model's. Another test has an office pry at registers that differ only in what it may not learn.
-- That replies stay true through crashes, power cuts, a bad disk and requests that arrive together. These are simulated, and test/run.py kills the built server amid lost and repeated datagrams.
-- That data from an earlier build opens with each form's standing as it was, that its requests are still answered, and that its rejections count (test/old_data.py). Also which marks and history its forms get, even if that first start crashes. It's proved only that giving the marks changes nothing else.
-- That `DATA_THERE=1` stops a desk whose data is missing. test/lost_data.py also removes or empties each of its files in turn. Nothing notices an old copy of the data that's put in its place, or a journal that loses its end between a crash and the next start.
+**Several requests can add up to more.** With a few made-up forms, an office can find out the day on which a parent's child was born (NOTES.md). The proofs also leave out what it could learn from how long a reply takes, or from `ERR try_again`.
+
+### Only tested
+- **Tokens:** finding a token's owner, and refusing to start with bad ones.
+- **Datagrams:** receiving them, the limit of 1,200 bytes, that a reply is sent at all, and that it fits.
+- **Errors:** which part a `bad_` error names, and that a refusal gets from the register to its reply unchanged.
+- **Today:** which day it is in Bangladesh.
+- **Pages:** that a page has the first five lines that the register picked, and says MORE only if there's a sixth. So it's only tested that an office which follows the marks catches up, as it does through crashes and changes between pages.
+- **QUEUE and MATCHES:** that a registrar may ask for them, and all that QUEUE lists. For MATCHES, lists that are longer than a page, merged forms that no longer resemble their original, the order, and that it lists no other form.
+- **Speed:** that FIND and every page are quick among many forms or revisions. So is correcting a date or a place, even if thousands of copies of the form were rejected. A correction that changes a parent may visit each of those, and any correction visits each form that's merged with its own. Other requests wait meanwhile.
+- **Faults:** that replies stay true, and a number leads to the same form, through restarts, crashes, power cuts, a bad disk and requests that arrive together. These are simulated, and test/run.py kills the built server amid lost and repeated datagrams.
+- **Older data:** that its forms keep their standings, its requests are still answered, its rejections count and FIND finds its numbers (test/old_data.py). Also which marks and history its forms get, even if that first start crashes. It's proved only that giving the marks changes nothing else.
+- **Lost data:** that `DATA_THERE=1` stops a desk whose data is missing. test/lost_data.py also removes or empties each of its files in turn. Nothing notices an old copy of the data, or a journal that loses its end between a crash and the next start. Either one makes the desk issue numbers a second time.
+- **The whole server,** against a slow model. Random requests from offices, registrars and a stranger are sent as datagrams, across a power cut, and every reply has to be the model's. Another test has an office pry at registers that differ only in what it may not learn.
