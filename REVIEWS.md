@@ -22,3 +22,25 @@ README.md or NOTES.md allows each of these, but each could hurt someone. All wer
 8. **A merged form's office isn't told that its number is in doubt.** Savar corrects the original to P, which is held. Teknaf's form still says `DUPLICATE` with that number, and Teknaf's FIND gets `ERR denied`. It stays merged if a registrar then decides the original NEW, though MATCHES does list it.
 9. **A full office can never correct a form again,** since no setting raises its 200,000. When memory is full, even a registrar's decision gets `ERR try_again`. With `STET_MEMORY=256M`, that came at about 670,000 forms.
 10. **A short token, or one with a space in it, lets the desk start** and locks its office out.
+
+## 2027-01-07, at 512b6ac
+**No bug found.** This review looked where the one above didn't. These were tried on the built server:
+- Errors put into its system calls: syncs and writes that fail once or several times, syncs that always fail or stall for up to 40 s, and failed sends and receives. It stayed up, and no number that it had given was lost or repeated after a kill.
+- 800 copies of the data, each with one bit flipped or one block zeroed. Each either had every form or wouldn't start, but for gap 1 above: zeroing the journal's last block after a kill loses forms too.
+- 20 handovers with `STET_TAKE_OVER` amid filings, by a stop or a kill, two of them from the build before CHANGES. Every reply and number held, as did the marks of the office that was checked. A second desk with another folder couldn't share the port.
+- Restarts with memory full, and upgrades of up to 950,000 forms in 256 MB. The earlier build then refuses the data, as README.md says.
+- 2 million retransmissions, refusals and FINDs, which used no disk and hardly any memory. Floods from three senders held up an office for about 4 s at most.
+- Two registrars on related forms, twins whose orders are swapped, merges by way of a merged form, the largest form numbers and revisions, IPv6, another time zone, signals, other spellings of the settings, and README.md's examples.
+
+A wrong clock was tried in a simulation.
+
+### For the owner to decide
+These add to the ten above, with the same R and P. All were seen, and the worst come first.
+
+11. **Two registrars can give one child two numbers, with no warning to either.** After `REGISTER khulna 1 2027-01-03 savar - - 1`, Savar and Teknaf both file R and are held. Each registrar asks for one form's MATCHES, sees that the other report is only HELD, and decides NEW. Both get `ISSUED`, and QUEUE is empty. SAME is `stale` if the other form has changed since the registrar looked, but NEW isn't. Should it be?
+12. **SAME accepts an unrelated child's number.** Savar files P and then R, and Teknaf's R is held. `DECIDE teknaf 1 1 SAME 10000000016`, which is P's number, gets `DUPLICATE`, though the two differ in date, place and both parents. The check digit can't catch a number that's copied from the wrong line. Should a merge of forms that don't resemble each other need confirming?
+13. **A rejected form can come back looking clean.** After `REGISTER savar 1 R` and `DECIDE savar 1 1 REJECT`, `CORRECT savar 1 2 R` changes no detail, but puts it in QUEUE with an empty MATCHES. Only HISTORY shows the rejection. So too for a form that was merged despite a wrong year: once its place is corrected, it's held and MATCHES is empty, and NEW brings back the child's second number.
+14. **A word for "not known" is taken for a parent.** `2026-01-03 savar m3 - 1` and `2026-01-03 savar unknown - 1` are both issued, where `-` would have held the second. And unrelated children whose fathers are both `unknown` are held if they're born within 180 days. Should such words be refused?
+15. **A correction that changes nothing can put a good certificate in doubt.** Savar's R is issued and Teknaf's is held. `CORRECT savar 1 1 R` then gets `HELD`, and so does FIND. Merging Teknaf's form with it gets `ERR no_such_number` until a registrar has decided Savar's NEW.
+16. **The desk believes its clock.** Ten years fast, it issued a number for a birth in 2037, and that line of HISTORY says 2037 for ever. A year slow, it gave a real birth `ERR future_date`, which an office isn't told to send again.
+17. **An upgrade can leave a desk full.** With `STET_MEMORY=256M`, the build before CHANGES took about 950,000 forms, and this one about 840,000 of the same kind. With 900,000, the upgrade succeeds, a new form gets `ERR try_again`, and there's no going back. Only more memory helps, and README.md warns just of the disk.
