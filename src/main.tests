@@ -8,10 +8,11 @@ import ./model { DeskStep }
 
 with scenarios
 
-// The details of two births that have nothing in common, and of the first one's twin.
+// The details of three births that share no parent or date, and of the first one's twin.
 const rina = "2027-01-03 savar m1 f1 1"
 const rinas_twin = "2027-01-03 savar m1 f1 2"
 const karim = "2026-11-20 teknaf m2 f2 1"
+const parul = "2020-05-05 teknaf m9 f9 1"
 
 // The numbers that a new desk issues.
 const first = "10000000016"
@@ -526,6 +527,40 @@ test "nor can two corrections, each of which resembles the details before it" {
       each("2026-11-20 teknaf m1 f2 1", "2027-01-03 savar - - 1", "2026-08-01 savar m1 f1 1")
     expect send("savar", "CORRECT savar 17 1 {halfway}") == "HELD savar 17 2"
     expect send("savar", "CORRECT savar 17 2 {karim}") == "HELD savar 17 3"
+  })
+}
+
+test "a correction into another child's details is held, until a registrar grants the number anew" {
+  with_server(() => {
+    expect send("savar", "REGISTER savar 1 {rina}") == "ISSUED savar 1 1 {first}"
+    expect send("savar", "CORRECT savar 1 1 {parul}") == "HELD savar 1 2"
+    expect send("savar", "FIND {first}") == "HELD savar 1 2 {parul}"
+
+    // No other form is the reason, so it's HISTORY that shows why.
+    expect send("nasrin", "MATCHES savar 1") == "LIST 0 END"
+    expect send("nasrin", "HISTORY savar 1") == page("END", [
+      "1 {today} savar REGISTER ISSUED {first} {rina}",
+      "2 {today} savar CORRECT HELD - {parul}",
+    ])
+
+    expect send("nasrin", "DECIDE savar 1 2 NEW") == "ISSUED savar 1 3 {first}"
+    expect send("savar", "CORRECT savar 1 3 2020-05-06 teknaf m9 f8 1")
+      == "ISSUED savar 1 4 {first}"
+    expect send("savar", "CORRECT savar 1 4 {rina}") == "HELD savar 1 5"
+  })
+}
+
+test "small corrections can't add up to another child, even across a restart" {
+  with_server(() => {
+    expect send("savar", "REGISTER savar 1 {rina}") == "ISSUED savar 1 1 {first}"
+    expect send("savar", "CORRECT savar 1 1 2026-07-07 dhaka m1 f2 1") == "ISSUED savar 1 2 {first}"
+    start([])
+    expect send("savar", "CORRECT savar 1 2 2026-07-06 dhaka m1 f2 1") == "HELD savar 1 3"
+
+    expect send("teknaf", "REGISTER teknaf 1 {parul}") == "ISSUED teknaf 1 1 {second}"
+    expect send("teknaf", "CORRECT teknaf 1 1 2020-05-05 teknaf m8 f9 1")
+      == "ISSUED teknaf 1 2 {second}"
+    expect send("teknaf", "CORRECT teknaf 1 2 2020-05-05 teknaf m8 f8 1") == "HELD teknaf 1 3"
   })
 }
 
