@@ -20,13 +20,20 @@ pub type Standing =
 
 // `serial` is the form's own number. It keeps that whatever its standing, so no other can get it.
 // `mark` is its office's count at its latest change, or 0 if it was saved before there were marks.
+// `uncorrected` keeps its `baseline` once a correction has replaced those details.
 pub data Form {
   birth: Birth,
   standing: Standing,
   serial: Serial?,
   revision: Revision,
   mark: Mark = 0,
+  uncorrected: Birth? = none,
 } where standing is not :issued or serial is not none
+
+// Returns the details that the form had when it was last decided NEW, or else when it was filed. So
+// if it's issued, that's the birth that its number was granted for. A form in older data starts
+// from the details that it was saved with.
+pub fn Form.baseline(self) -> Birth { @uncorrected else @birth }
 
 // Returns the number that the form's office is given.
 pub fn Form.number(self) -> Serial? { @standing.number(@serial) }

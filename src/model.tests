@@ -14,6 +14,7 @@ pub type Details { day: Four, place: Two, mother: Four, father: Four, is_second:
 pub type Step =
   | register(Two, Four, Details)
   | correct(Four, Details, is_stale: Bool)
+  | amend(Four, part: Four, Details)         // It corrects just the date, the place or one parent.
   | misdate(Four, Details, is_filing: Bool)  // The date is the last one that's too old.
   | new(Four)
   | same(Four, serial: Four, lag: Four)  // With a lag of 3, the registrar saw an earlier revision.
@@ -155,6 +156,17 @@ fn Model.change_for(self, step: Step) -> Change? {
       change = @change_to(at, :correct(details.birth()))
       if is_stale { Change { ..change, revision: change.revision - 1 } } else { change }
     }
+    :amend(at, part, details) => {
+      (was, drawn) = (@rows[at % @rows.size].birth, details.birth())
+      birth = match part {
+        0 => Birth { ..was, date: drawn.date }
+        1 => Birth { ..was, place: drawn.place }
+        2 => Birth { ..was, mother: drawn.mother }
+        else => Birth { ..was, father: drawn.father }
+      }
+
+      @change_to(at, :correct(birth))
+    }
     :misdate(at, details, is_filing) => {
       birth = Birth { ..details.birth(), date: time.Date { year: 1899, month: 12, day: 31 } }
       if is_filing {
@@ -251,6 +263,23 @@ test "a registrar is shown why a form lost its number, and all who'd share it" (
         }
       }
     }
+  }
+}
+
+test "an issued form always resembles the birth that its number was granted for" (
+  steps: [Step; 40],
+) {
+  var register = State.new(), model = Model {}, granted_for = Map<FormId, Birth>()
+  for step in steps {
+    change = model.change_for(step) else continue
+    _ = model.apply(change)
+    form = register.apply(change, today) catch _ { continue }
+    is_latest = form.revision == change.revision + 1
+    if is_latest and change.action is :register(_) | :decide(_, :new) {
+      granted_for[change.id] = form.birth
+    }
+
+    if form.standing == :issued { expect may_be_one_birth(granted_for[change.id], form.birth) }
   }
 }
 

@@ -106,6 +106,8 @@ pub State is saved_state.Stored {
       proved require if before.is_valid() and before.has_whole_history() {
         after.has_whole_history()
       }
+
+      proved require if before.has_true_certificates() { after.has_true_certificates() }
     }
   }
 }
@@ -158,8 +160,18 @@ spec fn State.has_whole_history(self) -> Bool {
   }
 }
 
+// Each issued form resembles the birth that its number was last granted for.
+spec fn State.has_true_certificates(self) -> Bool {
+  every id: FormId {
+    if @forms.row(id) is some(form) and form.standing is :issued {
+      resembles(form.baseline(), form.birth)
+    }
+  }
+}
+
 pub proof fn new_state_is_valid() {
   claim State {}.is_valid() and State {}.has_sound_marks() and State {}.has_whole_history()
+  claim State {}.has_true_certificates()
 }
 
 // Two forms have one number only if they have one birth order, and a registrar merged one of them.
@@ -437,6 +449,18 @@ pub fn State.apply(edit self, change: Change, today: time.Date, quota: Int = off
     }
   }
 
+  // Only filing a form or deciding it NEW says which birth its number is for. However many
+  // corrections follow, it resembles that birth for as long as it's issued.
+  claim if succeeds and is_new {
+    if change.action is :register(_) | :decide(_, :new) {
+      result.baseline() == result.birth
+    } else {
+      was is some(form) and result.baseline() == form.baseline()
+    }
+  }
+
+  claim if (old self).has_true_certificates() { @has_true_certificates() }
+
   // A number that leads to a form goes on leading to it.
   claim every id: FormId, serial: Serial {
     if (old self).was_issued(id, serial) { @was_issued(id, serial) }
@@ -491,7 +515,7 @@ fn State.register(edit self, id: FormId, birth: Birth) -> Form fails Refusal {
 fn State.correct(self, id: FormId, form: Form, birth: Birth) -> Form fails Refusal {
   has_duplicates = @has_duplicates(form)
   if has_duplicates and birth.order != form.birth.order { fail :has_duplicates }
-  corrected = Form { ..form, birth }
+  corrected = Form { ..form, birth, uncorrected: form.baseline() }
 
   // If it may now describe another child, its duplicates have been merged with that child.
   doubts_merge = has_duplicates and not is_same_child(form.birth, birth)
@@ -510,7 +534,7 @@ fn State.decide(
   original_revision: Revision,
 ) -> Form fails Refusal {
   match decision {
-    :new => @issue(id, form)
+    :new => @issue(id, Form { ..form, uncorrected: none })
     :same(serial) => {
       owner = @owner(serial)
       original = @form(owner)
