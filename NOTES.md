@@ -19,6 +19,7 @@
 13. What an office gets from CHANGES or HISTORY depends on its own forms alone.
 14. No correction, decision or restart makes a number lead FIND to a different form.
 15. FIND changes nothing.
+16. However many corrections an office sends, an issued form still resembles the birth that its number was last granted for.
 
 ## Other rules
 - Birth order is the order within one delivery, so a single child is 1. A second report with the wrong order gets a number of its own. A registrar can reject it, but can't merge it until its office has corrected the order.
@@ -32,13 +33,15 @@
 - A merge is `SAME number [revision]`, and is `stale` unless the number's form is at that revision, which is 1 if it's left out.
 - A registrar can decide any form, and not only a held one, so a mistake can be reversed. A form that's made NEW again gets its old number back.
 - A correction holds an issued form that then resembles an issued or held one, even if a registrar has told the two apart before.
+- Forms with different birth orders never resemble each other, so correcting an issued form's order holds it. So does correcting the date or the place of one whose number was granted with no parent named.
+- For a form in data from before rule 16, the details that it has on upgrading count as those that its number was granted for, until its next NEW.
 - While a corrected form is held, those that are merged with it keep its number.
 - Correcting a held, merged or rejected form leaves it held. A HELD reply never has a number.
 - Later forms are compared with a form's latest details, whatever its standing.
 - Rejections in older data count too, but no form changes its standing when the data is opened.
 - Forms in older data get their marks once, as if each office's revisions had been made one form after another, in order of form number.
 - A mark or a revision after AFTER may have any number of digits. So a huge one gets `no_such_mark` or an empty list, and isn't malformed.
-- `old_date` ranks among the errors as `future_date` does. A form that's already on file with such a date can still be resent, shown, decided, and corrected to a good date.
+- `old_date` ranks among the errors as `future_date` does. A form that's already on file with such a date can still be resent, shown, decided, and corrected to a good date, which holds it if that's over 180 days away.
 - A form can't give one reference for both parents.
 - An office's quota never stops a retransmission, a registrar or a request that only reads.
 - A full or failing disk gives `ERR try_again`. So does full memory, even to a registrar's decision, since the whole register is kept there.

@@ -90,6 +90,8 @@ A form is held if it has the birth order of another, even a rejected one, and ei
 
 When an issued form is corrected, that rule leaves out the forms that are merged with it, and the rejected ones that it resembled just before. So rejecting a stray second report doesn't hold up the true form's corrections, even one that brings it closer to the rejected form. HISTORY shows such a correction.
 
+A correction also holds an issued form unless, by the same rule, the new details resemble those that it had when it was last decided NEW, or else when it was filed. **Registrars: MATCHES may be empty for such a form, and HISTORY shows why it's held.** Compare its latest details with those earlier ones before you decide it NEW, since that grants its number to the birth that it now describes.
+
 **Only a rejected form's latest details count.** If its office corrects it to other details, it goes back to a registrar, but what it said before holds up nothing.
 
 ### Checking a certificate

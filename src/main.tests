@@ -14,6 +14,10 @@ const rinas_twin = "2027-01-03 savar m1 f1 2"
 const karim = "2026-11-20 teknaf m2 f2 1"
 const parul = "2020-05-05 teknaf m9 f9 1"
 
+// Each of these resembles Rina's, but they don't resemble each other.
+const rina_by_father = "2027-01-03 savar - f1 1"
+const rina_amended = "2027-01-03 savar m1 f2 1"
+
 // The numbers that a new desk issues.
 const first = "10000000016"
 const second = "10000000027"
@@ -282,7 +286,7 @@ test "an old date ranks among the errors as a future one does" {
 fn with_held_form(scenario: fn()) {
   with_server(() => {
     expect send("savar", "REGISTER savar 17 {rina}") == "ISSUED savar 17 1 {first}"
-    expect send("teknaf", "REGISTER teknaf 5 {rina}") == "HELD teknaf 5 1"
+    expect send("teknaf", "REGISTER teknaf 5 {rina_by_father}") == "HELD teknaf 5 1"
     scenario()
   })
 }
@@ -299,7 +303,7 @@ test "a registrar decides a held form once, and its office learns how by sending
       expect send("nasrin", "DECIDE teknaf 5 1 {decision}") == standing
     }
 
-    expect send("teknaf", "REGISTER teknaf 5 {rina}") == standing
+    expect send("teknaf", "REGISTER teknaf 5 {rina_by_father}") == standing
   })
 }
 
@@ -386,7 +390,8 @@ test "a rejection holds up only the forms that resemble it, and outlasts a resta
 test "an issued form that's corrected into a rejected birth is held" {
   with_rejected_form(() => {
     expect send("savar", "REGISTER savar 2 2026-12-01 savar m7 f7 1") == "ISSUED savar 2 1 {second}"
-    expect send("savar", "CORRECT savar 2 1 {rina}") == "HELD savar 2 2"
+    correction = each(rina, "2027-01-03 savar m1 f7 1")
+    expect send("savar", "CORRECT savar 2 1 {correction}") == "HELD savar 2 2"
     expect send("nasrin", "MATCHES savar 2") == "LIST 1 END\nREJECTED savar 1 2 {rina}"
   })
 }
@@ -409,9 +414,10 @@ test "rejecting a stray second report doesn't hold up the true form's correction
 }
 
 test "a correction is let off only for the rejected forms that it resembled just before" {
-  with_rejected_stray(() => {
-    expect send("savar", "CORRECT savar 1 1 {karim}") == "ISSUED savar 1 2 {first}"
-    expect send("savar", "CORRECT savar 1 2 {rina}") == "HELD savar 1 3"
+  with_held_form(() => {
+    expect send("nasrin", "DECIDE teknaf 5 1 REJECT") == "REJECTED teknaf 5 2"
+    expect send("savar", "CORRECT savar 17 1 {rina_amended}") == "ISSUED savar 17 2 {first}"
+    expect send("savar", "CORRECT savar 17 2 {rina}") == "HELD savar 17 3"
   })
 }
 
@@ -460,21 +466,22 @@ test "a correction keeps the number, and late copies of earlier requests don't u
     }
 
     expect send("savar", "CORRECT savar 17 1 {karim}") == "ERR stale"
-    expect send("savar", "CORRECT savar 17 2 {karim}") == "ISSUED savar 17 3 {first}"
+    expect send("savar", "CORRECT savar 17 2 {rina_amended}") == "ISSUED savar 17 3 {first}"
     expect send("savar", correction) == "ISSUED savar 17 3 {first}"
     expect send("savar", "REGISTER savar 17 {rina}") == "ISSUED savar 17 3 {first}"
 
     // Later forms are compared with the corrected details.
     expect send("teknaf", "REGISTER teknaf 1 {karim}") == "HELD teknaf 1 1"
-    expect send("teknaf", "REGISTER teknaf 2 {rina}") == "ISSUED teknaf 2 1 {second}"
+    expect send("teknaf", "REGISTER teknaf 2 {rina_by_father}") == "ISSUED teknaf 2 1 {second}"
   })
 }
 
 test "a correction that makes a form resemble another holds it, and its number waits for it" {
   with_server(() => {
     expect send("savar", "REGISTER savar 17 {rina}") == "ISSUED savar 17 1 {first}"
-    expect send("teknaf", "REGISTER teknaf 5 {rinas_twin}") == "ISSUED teknaf 5 1 {second}"
-    expect send("teknaf", "CORRECT teknaf 5 1 {rina}") == "HELD teknaf 5 2"
+    filed = each(rinas_twin, karim)
+    expect send("teknaf", "REGISTER teknaf 5 {filed}") == "ISSUED teknaf 5 1 {second}"
+    expect send("teknaf", "CORRECT teknaf 5 1 2027-01-03 savar m2 f1 1") == "HELD teknaf 5 2"
     expect send("nasrin", "DECIDE teknaf 5 2 NEW") == "ISSUED teknaf 5 3 {second}"
   })
 }
@@ -491,7 +498,7 @@ test "an office can't correct its way past a review, or change a form under a re
 test "a merge that's delayed doesn't join a form to details that the registrar never saw" {
   with_held_form(() => {
     expect send("nasrin", "MATCHES teknaf 5") == "LIST 1 END\nISSUED savar 17 1 {first} {rina}"
-    expect send("savar", "CORRECT savar 17 1 {karim}") == "ISSUED savar 17 2 {first}"
+    expect send("savar", "CORRECT savar 17 1 {rina_amended}") == "ISSUED savar 17 2 {first}"
     expect send("nasrin", "DECIDE teknaf 5 1 SAME {first}") == "ERR stale"
     expect send("nasrin", "DECIDE teknaf 5 1 SAME {first} {each(1, 3)}") == "ERR stale"
 
@@ -579,7 +586,7 @@ test "an office reads only its own forms, and a registrar reads any" {
 test "a registrar finds a held form and what it resembles" {
   with_held_form(() => {
     expect send("savar", "REGISTER savar 18 {rinas_twin}") == "ISSUED savar 18 1 {second}"
-    expect send("nasrin", "QUEUE") == "LIST 1 END\nHELD teknaf 5 1 {rina}"
+    expect send("nasrin", "QUEUE") == "LIST 1 END\nHELD teknaf 5 1 {rina_by_father}"
     expect send("nasrin", "MATCHES teknaf 5") == "LIST 1 END\nISSUED savar 17 1 {first} {rina}"
     expect send("nasrin", "DECIDE teknaf 5 1 SAME {first}") == "DUPLICATE teknaf 5 2 {first}"
     expect send("nasrin", "QUEUE") == "LIST 0 END"
@@ -590,7 +597,8 @@ test "a registrar finds the forms that share a number, even once they no longer 
   with_held_form(() => {
     expect send("nasrin", "DECIDE teknaf 5 1 SAME {first}") == "DUPLICATE teknaf 5 2 {first}"
     expect send("savar", "CORRECT savar 17 1 {karim}") == "HELD savar 17 2"
-    expect send("nasrin", "MATCHES savar 17") == "LIST 1 END\nDUPLICATE teknaf 5 2 {first} {rina}"
+    expect send("nasrin", "MATCHES savar 17")
+      == "LIST 1 END\nDUPLICATE teknaf 5 2 {first} {rina_by_father}"
   })
 }
 
@@ -728,11 +736,11 @@ test "a line of history keeps the day in Bangladesh when it was first accepted" 
 test "a long history comes in pages" {
   with_server(() => {
     for form in 1..=2 { _ = send("savar", "REGISTER savar {form} {child(form + 9)}") }
-    for revision in 1..=6 {
-      _ = send("savar", "CORRECT savar 1 {revision} {child(revision + 1)}")
-    }
 
-    lines = List.filled_by(6, i => "{i + 2} {today} savar CORRECT ISSUED {first} {child(i + 2)}")
+    details = List.filled_by(6, i => "2026-12-01 ward-{i} m10 f10 1")
+    for i, corrected in details { _ = send("savar", "CORRECT savar 1 {i + 1} {corrected}") }
+
+    lines = List.filled_by(6, i => "{i + 2} {today} savar CORRECT ISSUED {first} {details[i]}")
     expect send("savar", "HISTORY savar 1 AFTER 1") == page("MORE", lines[..5])
     expect send("savar", "HISTORY savar 1 AFTER 2") == page("END", lines[1..])
     expect send("savar", "HISTORY savar 1 AFTER 6") == page("END", lines[5..])
@@ -927,18 +935,18 @@ test "whatever fails, a reply stays true, and a form that's sent again has one n
 test "whatever fails, a decision and a correction are each made once" {
   with_held_form(() => {
     decision = "DECIDE teknaf 5 1 NEW"
-    correction = "CORRECT savar 17 1 {karim}"
+    correction = "CORRECT savar 17 1 {rina_amended}"
     (decided, corrected) =
       simulate(() => tasks.all(() => send("nasrin", decision), () => send("savar", correction)))
     power_loss()
     start([])
 
     if decided is not ("" | "ERR try_again") {
-      expect send("habib", "SHOW teknaf 5") == "{decided} {rina}"
+      expect send("habib", "SHOW teknaf 5") == "{decided} {rina_by_father}"
     }
 
     if corrected is not ("" | "ERR try_again") {
-      expect send("habib", "SHOW savar 17") == "{corrected} {karim}"
+      expect send("habib", "SHOW savar 17") == "{corrected} {rina_amended}"
     }
 
     expect send("nasrin", decision, link: 1) == "ISSUED teknaf 5 2 {second}"
@@ -1033,7 +1041,7 @@ fn told_to_teknaf(hidden: [(Text, Text)]) -> List<Text> {
         "SHOW teknaf {form}",
         "CORRECT teknaf {form} 1 {rina}",
         "REGISTER teknaf {form} {if form == 17 { karim } else { rina }}",
-        "CORRECT teknaf {form} 1 {rina}",
+        "CORRECT teknaf {form} 1 {rina_amended}",
         "SHOW teknaf {form}",
         "MATCHES teknaf {form}",
         "QUEUE",

@@ -35,7 +35,13 @@ fn Details.birth(self) -> Birth {
   }
 }
 
-type Row { id: FormId, birth: Birth, standing: Standing = :held, serial: Serial? = none }
+type Row {
+  id: FormId,
+  birth: Birth,
+  granted_for: Birth,  // its details when it was last decided NEW, or else when it was filed
+  standing: Standing = :held,
+  serial: Serial? = none,
+}
 
 // `outcomes` has the form as each accepted change left it.
 type Model { rows: List<Row> = [], accepted: List<Change> = [], outcomes: List<Row> = [] }
@@ -92,7 +98,7 @@ fn Model.outcome(self, change: Change) -> Row fails Refusal {
 
   is_filing = change.action is :register(_)
   var row = if change.action is :register(birth) {
-    Row { id: change.id, birth }
+    Row { id: change.id, birth, granted_for: birth }
   } else {
     @row(change.id)
   }
@@ -110,9 +116,13 @@ fn Model.outcome(self, change: Change) -> Row fails Refusal {
       resembled = @suspects(row)
       row.birth = birth
       is_clear = @suspects(row).all(other => other.standing == :rejected and resembled.has(other))
-      if row.standing == :issued and merges_stand and is_clear { :issued } else { :held }
+      is_own = may_be_one_birth(row.granted_for, birth)
+      if row.standing == :issued and merges_stand and is_clear and is_own { :issued } else { :held }
     }
-    :decide(_, :new) => :issued
+    :decide(_, :new) => {
+      row.granted_for = row.birth
+      :issued
+    }
     :decide(_, :reject) => if has_duplicates { fail :has_duplicates } else { :rejected }
     :decide(_, :same(serial)) => {
       original = @rows.first_where(
@@ -253,7 +263,9 @@ test "a registrar is shown why a form lost its number, and all who'd share it" (
     _ = model.apply(change)
     form = register.apply(change, today) catch _ { continue }
     if was_issued and form.standing == :held {
+      // The reason is another form, or else the details that HISTORY gives for an earlier revision.
       expect not register.matches(change.id, none, 99).is_empty()
+        or not may_be_one_birth(model.row(change.id).granted_for, form.birth)
     }
 
     for (id, own) in register.forms.all().to_list() {

@@ -375,13 +375,15 @@ pub fn State.apply(edit self, change: Change, today: time.Date, quota: Int = off
     }
   }
 
-  // So is a correction, but it also holds a form that wasn't issued, or whose merges are in doubt.
+  // So is a correction, but it also holds a form that wasn't issued, or whose number or merges are
+  // in doubt.
   claim if succeeds and is_new and change.action is :correct(birth) {
     was is some(form)
       and result.birth == birth
       and result.serial == form.serial
       and if form.standing is not :issued
           or (old self).has_lookalike(change.id, birth, form)
+          or not resembles(form.baseline(), birth)
           or ((old self).is_merged_into(form) and casts_doubt_on_merges(form.birth, birth)) {
             result.standing is :held
           } else {
@@ -516,6 +518,9 @@ fn State.correct(self, id: FormId, form: Form, birth: Birth) -> Form fails Refus
   has_duplicates = @has_duplicates(form)
   if has_duplicates and birth.order != form.birth.order { fail :has_duplicates }
   corrected = Form { ..form, birth, uncorrected: form.baseline() }
+
+  // Comparing with the latest details would let small corrections add up to another child.
+  if not resembles(form.baseline(), birth) { return Form { ..corrected, standing: :held } }
 
   // If it may now describe another child, its duplicates have been merged with that child.
   doubts_merge = has_duplicates and not is_same_child(form.birth, birth)

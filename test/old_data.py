@@ -83,8 +83,9 @@ try:
     # A form with an impossible year can be shown, decided, and corrected to a good date only.
     expect("savar", "SHOW savar 1", "ISSUED savar 1 1 10000000016 0027-01-03 savar m5 f5 1")
     expect("savar", "CORRECT savar 1 1 0027-01-03 dhaka m5 f5 1", "ERR old_date")
-    expect("savar", "CORRECT savar 1 1 2027-01-03 savar m5 f5 1", "ISSUED savar 1 2 10000000016")
-    expect("savar", ACCEPTED[0][1], "ISSUED savar 1 2 10000000016")
+    expect("savar", "CORRECT savar 1 1 2027-01-03 savar m5 f5 1", "HELD savar 1 2")
+    expect("nasrin", "DECIDE savar 1 2 NEW", "ISSUED savar 1 3 10000000016")
+    expect("savar", ACCEPTED[0][1], "ISSUED savar 1 3 10000000016")
     expect("nasrin", "DECIDE teknaf 3 2 REJECT", "REJECTED teknaf 3 3")
     expect("nasrin", "DECIDE teknaf 3 3 NEW", "ISSUED teknaf 3 4 10000000050")
 
