@@ -344,6 +344,41 @@ test "a form can't be merged with a twin, with itself, or with a number that isn
   })
 }
 
+test "a merge needs a parent in common, or the same date and place" {
+  with_server(() => {
+    expect send("savar", "REGISTER savar 1 {parul}") == "ISSUED savar 1 1 {first}"
+    expect send("savar", "REGISTER savar 2 {rina}") == "ISSUED savar 2 1 {second}"
+    expect send("teknaf", "REGISTER teknaf 1 {rina}") == "HELD teknaf 1 1"
+    expect send("nasrin", "DECIDE teknaf 1 1 SAME {first}") == "ERR unrelated"
+    expect send("nasrin", "DECIDE teknaf 1 1 SAME {second}") == "DUPLICATE teknaf 1 2 {second}"
+
+    // The year is wrong, and the father is in the mother's place.
+    expect send("teknaf", "REGISTER teknaf 2 2026-01-03 dhaka f1 - 1")
+      == "ISSUED teknaf 2 1 10000000034"
+    expect send("nasrin", "DECIDE teknaf 2 1 SAME {second}") == "DUPLICATE teknaf 2 2 {second}"
+
+    // The only parent is mistyped.
+    expect send("teknaf", "REGISTER teknaf 3 2027-01-03 savar m01 - 1")
+      == "ISSUED teknaf 3 1 10000000042"
+    expect send("nasrin", "DECIDE teknaf 3 1 SAME {second}") == "DUPLICATE teknaf 3 2 {second}"
+
+    expect send("teknaf", "REGISTER teknaf 4 2027-01-03 dhaka m2 - 1")
+      == "ISSUED teknaf 4 1 10000000050"
+    expect send("nasrin", "DECIDE teknaf 4 1 SAME {second}") == "ERR unrelated"
+  })
+}
+
+test "an unknown parent isn't one in common, and other errors rank before unrelated" {
+  with_server(() => {
+    expect send("savar", "REGISTER savar 1 2027-01-03 savar - - 1") == "ISSUED savar 1 1 {first}"
+    expect send("savar", "REGISTER savar 2 2027-01-02 savar - - 1") == "ISSUED savar 2 1 {second}"
+    expect send("savar", "REGISTER savar 3 2027-01-02 savar - - 2") == "ISSUED savar 3 1 {third}"
+    expect send("nasrin", "DECIDE savar 2 1 SAME {first}") == "ERR unrelated"
+    expect send("nasrin", "DECIDE savar 2 1 SAME {first} 2") == "ERR stale"
+    expect send("nasrin", "DECIDE savar 3 1 SAME {first}") == "ERR other_order"
+  })
+}
+
 test "a number can't be withdrawn while a duplicate has been given it" {
   with_held_form(() => {
     expect send("nasrin", "DECIDE teknaf 5 1 SAME {first}") == "DUPLICATE teknaf 5 2 {first}"
