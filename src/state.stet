@@ -410,6 +410,15 @@ pub fn State.apply(edit self, change: Change, today: time.Date, quota: Int = off
     }
   }
 
+  // Nor is it given the number of a child that it has nothing in common with.
+  claim if succeeds and is_new and (old self).is_valid() and result.number() is some(given) {
+    every other: FormId {
+      if @forms.row(other) is some(form) and form.serial == given {
+        have_something_in_common(form.birth, result.birth)
+      }
+    }
+  }
+
   // Whatever an office sends, it can't bring about two issued forms that may be one child's.
   claim if succeeds
       and is_new

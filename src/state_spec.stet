@@ -37,6 +37,14 @@ spec fn casts_doubt_on_merges(was: Birth, now: Birth) -> Bool {
     or (was.place != now.place and was.mother is none and was.father is none)
 }
 
+// Whether one known parent is on both, in either position, or they have both one date and one
+// place.
+spec fn have_something_in_common(a: Birth, b: Birth) -> Bool {
+  (a.mother is not none and (a.mother == b.mother or a.mother == b.father))
+    or (a.father is not none and (a.father == b.mother or a.father == b.father))
+    or (a.date == b.date and a.place == b.place)
+}
+
 // Serials count up, and none is skipped.
 pub spec fn State.next_serial(self) -> Int { 1_000_000_001 + @owners.count_in(:all) }
 
