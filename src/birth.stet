@@ -59,6 +59,12 @@ pub fn is_same_child(a: Birth, b: Birth) -> Bool {
   a == b or (a.named() is not :neither and Birth { ..a, place: b.place } == b)
 }
 
+// Returns whether a registrar may merge the two. That takes less than resembling, since a wrong
+// year or a mistyped parent is how a second report comes to be missed.
+pub fn are_related(a: Birth, b: Birth) -> Bool {
+  share_a_parent(a, b) or (a.date == b.date and a.place == b.place)
+}
+
 // The mother and the father may have been written in each other's places.
 fn share_a_parent(a: Birth, b: Birth) -> Bool { b.has_parent(a.mother) or b.has_parent(a.father) }
 

@@ -46,8 +46,12 @@ type Row {
 // `outcomes` has the form as each accepted change left it.
 type Model { rows: List<Row> = [], accepted: List<Change> = [], outcomes: List<Row> = [] }
 
+fn have_common_parent(a: Birth, b: Birth) -> Bool {
+  [a.mother, a.father].any(p => p is not none and [b.mother, b.father].has(p))
+}
+
 fn may_be_one_birth(a: Birth, b: Birth) -> Bool {
-  in_common = [a.mother, a.father].any(p => p is not none and [b.mother, b.father].has(p))
+  in_common = have_common_parent(a, b)
   comparable = (a.mother is not none and b.mother is not none)
     or (a.father is not none and b.father is not none)
   days = (a.date.day_number() - b.date.day_number()).abs()
@@ -131,6 +135,9 @@ fn Model.outcome(self, change: Change) -> Row fails Refusal {
       if @revision(original.id) != change.original_revision { fail :stale }
       if original.birth.order != row.birth.order { fail :other_order }
       if has_duplicates { fail :has_duplicates }
+      is_same_event =
+        (original.birth.date, original.birth.place) == (row.birth.date, row.birth.place)
+      if not is_same_event and not have_common_parent(original.birth, row.birth) { fail :unrelated }
       :duplicate(serial)
     }
   }

@@ -4,7 +4,7 @@ part privacy, state_spec
 import time
 import server/saved_state
 import server/store
-import ./birth { Birth, Code, is_same_child, resembles }
+import ./birth { Birth, Code, are_related, is_same_child, resembles }
 import ./forms { Form, FormId, FormNumber, Forms, Mark, Revision, Search, Standing }
 import ./number { Serial }
 
@@ -80,6 +80,7 @@ pub type Refusal =
   | old_date
   | full
   | no_such_mark
+  | unrelated
 
 pub State is saved_state.Stored {
   // This runs after every change, and nothing is saved if a rule is broken.
@@ -556,6 +557,7 @@ fn State.decide(
       if original.revision != original_revision { fail :stale }
       if original.birth.order != form.birth.order { fail :other_order }
       if @has_duplicates(form) { fail :has_duplicates }
+      if not are_related(original.birth, form.birth) { fail :unrelated }
       Form { ..form, standing: :duplicate(serial) }
     }
     :reject => {

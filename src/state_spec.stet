@@ -97,7 +97,16 @@ spec fn State.refusal(self, change: Change, today: time.Date, quota: Int) -> Ref
         return :other_order
       }
 
-      if @is_merged_into(form) { :has_duplicates } else { none }
+      if @is_merged_into(form) { return :has_duplicates }
+      if any other: FormId {
+        @is_issued(other, serial)
+          and @forms.row(other) is some(original)
+          and not have_something_in_common(original.birth, form.birth)
+      } {
+        return :unrelated
+      }
+
+      none
     }
   }
 }
