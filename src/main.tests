@@ -388,6 +388,57 @@ test "a number can't be withdrawn while a duplicate has been given it" {
   })
 }
 
+// Savar's form 2 and Teknaf's form 1 both report Rina's birth, and are held for a vaguer form.
+fn with_two_held_reports(scenario: fn()) {
+  with_server(() => {
+    expect send("savar", "REGISTER savar 1 2027-01-03 savar - - 1") == "ISSUED savar 1 1 {first}"
+    expect send("savar", "REGISTER savar 2 {rina}") == "HELD savar 2 1"
+    expect send("teknaf", "REGISTER teknaf 1 {rina}") == "HELD teknaf 1 1"
+    scenario()
+  })
+}
+
+test "NEW is refused while an issued form has the same known mother, date and order" {
+  with_two_held_reports(() => {
+    expect send("nasrin", "DECIDE savar 2 1 NEW") == "ISSUED savar 2 2 {second}"
+    expect send("habib", "DECIDE teknaf 1 1 NEW") == "ERR already_issued"
+    expect send("habib", "DECIDE teknaf 1 1 SAME {second} 2") == "DUPLICATE teknaf 1 2 {second}"
+
+    // Reports with another mother, or with none, are left to the registrar.
+    expect send("teknaf", "REGISTER teknaf 2 2027-01-03 savar m2 f1 1") == "HELD teknaf 2 1"
+    expect send("nasrin", "DECIDE teknaf 2 1 NEW") == "ISSUED teknaf 2 2 {third}"
+    expect send("teknaf", "REGISTER teknaf 3 2027-01-03 savar - - 1") == "HELD teknaf 3 1"
+    expect send("nasrin", "DECIDE teknaf 3 1 NEW") == "ISSUED teknaf 3 2 10000000042"
+  })
+}
+
+test "when two registrars decide two reports of one child NEW at once, it gets one number" {
+  with_two_held_reports(() => {
+    replies = simulate(
+      only: [],
+      () => tasks.all(
+        () => send("nasrin", "DECIDE savar 2 1 NEW"),
+        () => send("habib", "DECIDE teknaf 1 1 NEW"),
+      ),
+    )
+    expect replies == ("ISSUED savar 2 2 {second}", "ERR already_issued")
+      or replies == ("ERR already_issued", "ISSUED teknaf 1 2 {second}")
+  })
+}
+
+test "nor does NEW bring back a form's own number while the child has another" {
+  with_two_held_reports(() => {
+    expect send("nasrin", "DECIDE savar 2 1 NEW") == "ISSUED savar 2 2 {second}"
+    expect send("nasrin", "DECIDE savar 2 2 NEW") == "ISSUED savar 2 3 {second}"
+    expect send("nasrin", "DECIDE savar 2 3 REJECT") == "REJECTED savar 2 4"
+    expect send("habib", "DECIDE teknaf 1 1 NEW") == "ISSUED teknaf 1 2 {third}"
+    start([])
+    expect send("nasrin", "DECIDE savar 2 4 NEW") == "ERR already_issued"
+    expect send("nasrin", "DECIDE savar 2 3 NEW") == "ERR stale"
+    expect send("nasrin", "DECIDE savar 2 1 NEW") == "REJECTED savar 2 4"
+  })
+}
+
 // ## Rejections
 
 // Savar's form 1 had the first number, and has been rejected.
