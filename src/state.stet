@@ -420,6 +420,11 @@ pub fn State.apply(edit self, change: Change, today: time.Date, quota: Int = off
     }
   }
 
+  // Whoever sends it, no request issues a form while another issued one is plainly that child's.
+  claim if succeeds and is_new and result.standing is :issued {
+    not (old self).is_issued_elsewhere(change.id, result.birth)
+  }
+
   // Whatever an office sends, it can't bring about two issued forms that may be one child's.
   claim if succeeds
       and is_new

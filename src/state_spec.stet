@@ -14,6 +14,19 @@ spec fn State.has_lookalike(self, id: FormId, birth: Birth, was: Form?) -> Bool 
   }
 }
 
+// Whether another form is issued with this birth's known mother, date and birth order.
+spec fn State.is_issued_elsewhere(self, id: FormId, birth: Birth) -> Bool {
+  any other: FormId {
+    other != id
+      and @forms.row(other) is some(form)
+      and form.standing is :issued
+      and birth.mother is not none
+      and form.birth.mother == birth.mother
+      and form.birth.date == birth.date
+      and form.birth.order == birth.order
+  }
+}
+
 // Whether these are two forms, and they resemble each other.
 pub spec fn State.are_alike(self, id: FormId, other: FormId) -> Bool {
   other != id
