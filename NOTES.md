@@ -20,6 +20,7 @@
 14. No correction, decision or restart makes a number lead FIND to a different form.
 15. FIND changes nothing.
 16. However many corrections an office sends, an issued form still resembles the birth that its number was last granted for.
+17. No request makes a form ISSUED while another ISSUED form has the same mother, date and birth order.
 
 ## Other rules
 - Birth order is the order within one delivery, so a single child is 1. A second report with the wrong order gets a number of its own. A registrar can reject it, but can't merge it until its office has corrected the order.
@@ -32,6 +33,7 @@
 - Requests are the same if they mean the same. The tag, the sender's address, spacing, the case of a code or a parent, and leading zeros in a form's number, a revision or an order don't count. Nor does the revision after SAME's number, once that merge has been made. The same decision from another registrar is `stale`.
 - A merge is `SAME number [revision]`, and is `stale` unless the number's form is at that revision, which is 1 if it's left out.
 - A registrar can decide any form, and not only a held one, so a mistake can be reversed. A form that's made NEW again gets its old number back.
+- Older data may have two ISSUED forms with one mother, date and order. Both stay so, and NEW on either gets `already_issued` while the other does.
 - A correction holds an issued form that then resembles an issued or held one, even if a registrar has told the two apart before.
 - Forms with different birth orders never resemble each other, so correcting an issued form's order holds it. So does correcting the date or the place of one whose number was granted with no parent named.
 - For a form in data from before rule 16, the details that it has on upgrading count as those that its number was granted for, until its next NEW.

@@ -84,6 +84,7 @@ A list is `LIST count END` or `LIST count MORE`, and then up to five lines. In Q
 | `has_duplicates` | Other forms are merged with this one, so it can't be rejected, merged or given another birth order until a registrar decides those again. MATCHES lists them |
 | `full` | The office's forms have 200,000 revisions in all, or the numbers have run out |
 | `unrelated` | In SAME, the two forms have no parent in common, in either position, and differ in date or place. `-` is no parent. Check that the number is from the right line |
+| `already_issued` | In NEW, another form is ISSUED with the same date, the same birth order and the same known mother. MATCHES lists it. **Reports that differ in any of those, or name no mother, are still left to the registrar** |
 
 A form is held if it has the birth order of another, even a rejected one, and either
 - they have a parent in common, and their dates are at most 180 days apart, or

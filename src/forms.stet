@@ -1,4 +1,5 @@
 // The forms that offices have filed, and the search among them for reports of the same birth.
+import time
 import server/store
 import ./birth { Birth, Code, Named, Parent, max_days_apart, resembles }
 import ./number { Serial }
@@ -60,12 +61,13 @@ fn Form.is_settled_with(self, other: Form) -> Bool {
 // Every form in a range that a `Search` walks resembles the birth that it's looking for. So a
 // search stays quick even if thousands of births share a date and a place.
 pub data FormIndexes {
-  parent: store.Index<(Text, Int)>,       // a parent, and the form's slot
-  place: store.Index<(Text, Int, Text)>,  // the place, the slot and the parents named
-  held: store.Index<FormId>,              // the forms that are waiting for a registrar
-  original: store.Index<Serial>,          // the number that a duplicate was given
-  mark: store.Index<(Text, Int)>,         // the office, and the form's mark
-  unmarked: store.Index<FormId>,          // the forms that were saved before there were marks
+  parent: store.Index<(Text, Int)>,             // a parent, and the form's slot
+  place: store.Index<(Text, Int, Text)>,        // the place, the slot and the parents named
+  issued: store.Index<(Text, time.Date, Int)>,  // an issued form's mother, date and birth order
+  held: store.Index<FormId>,                    // the forms that are waiting for a registrar
+  original: store.Index<Serial>,                // the number that a duplicate was given
+  mark: store.Index<(Text, Int)>,               // the office, and the form's mark
+  unmarked: store.Index<FormId>,                // the forms that were saved before there were marks
 }
 
 // Sorts the rejected forms apart from the rest, then by birth order, and then by day. It's one
@@ -85,6 +87,9 @@ pub FormIndexes is store.Indexes<FormId, Form> {
     if form.birth.mother is some(parent) { @parent.add((parent, form.slot())) }
     if form.birth.father is some(parent) { @parent.add((parent, form.slot())) }
     @place.add((form.birth.place, form.slot(), form.birth.named().name))
+    if form.standing is :issued and form.birth.mother is some(mother) {
+      @issued.add((mother, form.birth.date, form.birth.order))
+    }
   }
 }
 

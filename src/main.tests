@@ -412,6 +412,15 @@ test "NEW is refused while an issued form has the same known mother, date and or
   })
 }
 
+test "a report with another date or order is left to the registrar too" {
+  with_server(() => {
+    expect send("savar", "REGISTER savar 1 {rina}") == "ISSUED savar 1 1 {first}"
+    report = each("2027-01-02 savar m1 f1 1", "2027-01-03 savar f1 m1 1", rinas_twin)
+    _ = send("teknaf", "REGISTER teknaf 1 {report}")
+    expect send("nasrin", "DECIDE teknaf 1 1 NEW") == "ISSUED teknaf 1 2 {second}"
+  })
+}
+
 test "when two registrars decide two reports of one child NEW at once, it gets one number" {
   with_two_held_reports(() => {
     replies = simulate(
@@ -928,16 +937,17 @@ test "older forms get their marks once, in order of form number, whatever fails 
     expect send("teknaf", "CHANGES teknaf")
       == page("END", ["3 HELD teknaf 5 3 2027-01-03 dhaka m1 - 1"])
     expect send("savar", "REGISTER savar 2 {rina}") == "REJECTED savar 2 2"
-    expect send("nasrin", "DECIDE savar 2 2 NEW") == "ISSUED savar 2 3 {second}"
+    expect send("nasrin", "DECIDE savar 2 2 NEW") == "ERR already_issued"
+    expect send("nasrin", "DECIDE savar 2 2 SAME {first}") == "DUPLICATE savar 2 3 {first}"
 
     power_loss()
     start_on_old_data()
     expect send("savar", "CHANGES savar AFTER 2")
-      == page("END", [issued, "4 ISSUED savar 2 3 {second} {rina}"])
+      == page("END", [issued, "4 DUPLICATE savar 2 3 {first} {rina}"])
     expect send("savar", "HISTORY savar 2") == page("END", [
       "1 - savar REGISTER - - {rina}",
       "2 - nasrin REJECT REJECTED -",
-      "3 {today} nasrin NEW ISSUED {second}",
+      "3 {today} nasrin SAME DUPLICATE {first}",
     ])
     expect send("teknaf", "HISTORY teknaf 5") == page("END", [
       "1 - teknaf REGISTER - - {rina}",

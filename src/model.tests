@@ -59,6 +59,10 @@ fn may_be_one_birth(a: Birth, b: Birth) -> Bool {
     and ((in_common and days <= 180) or (not comparable and days == 0 and a.place == b.place))
 }
 
+fn is_one_mothers_child(a: Birth, b: Birth) -> Bool {
+  a.mother is not none and (a.mother, a.date, a.order) == (b.mother, b.date, b.order)
+}
+
 // What a registrar's merge rests on. The place counts only if no parent is known.
 fn identity(birth: Birth) -> (time.Date, Parent?, Parent?, Code?) {
   is_foundling = birth.mother is none and birth.father is none
@@ -124,6 +128,8 @@ fn Model.outcome(self, change: Change) -> Row fails Refusal {
       if row.standing == :issued and merges_stand and is_clear and is_own { :issued } else { :held }
     }
     :decide(_, :new) => {
+      rivals = @rows.filter(other => other.id != row.id and other.standing == :issued)
+      if rivals.any(other => is_one_mothers_child(row.birth, other.birth)) { fail :already_issued }
       row.granted_for = row.birth
       :issued
     }

@@ -81,6 +81,7 @@ pub type Refusal =
   | full
   | no_such_mark
   | unrelated
+  | already_issued
 
 pub State is saved_state.Stored {
   // This runs after every change, and nothing is saved if a rule is broken.
@@ -586,14 +587,27 @@ fn State.has_duplicates(self, form: Form) -> Bool {
   form.serial is some(serial) and @forms.count_by(it => it.original, serial) > 0
 }
 
+// Returns whether another form is issued that's plainly this child's. It visits at most two.
+fn State.has_another_number(self, id: FormId, birth: Birth) -> Bool {
+  claim result == @is_issued_elsewhere(id, birth)
+
+  mother = birth.mother else return false
+  for row in @forms.all_with_key(it => it.issued, (mother, birth.date, birth.order)) {
+    if row.key() != id { return true }
+  }
+
+  false
+}
+
 // Returns the form with a number of its own, which is the one that it had before, if any.
 fn State.issue(edit self, id: FormId, form: Form) -> Form fails Refusal {
   claim if succeeds {
     result.number() == (form.serial else (old self).next_serial())
   }
 
+  serial = form.serial else Serial.of(number.first_serial + @owners.size()) else fail :full
+  if @has_another_number(id, form.birth) { fail :already_issued }
   if form.serial is not none { return Form { ..form, standing: :issued } }
-  serial = Serial.of(number.first_serial + @owners.size()) else fail :full
 
   // The next serial is always free, so this insert can't panic either.
   prove if @is_valid() { @owners.row(serial) is none }

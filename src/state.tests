@@ -20,7 +20,7 @@ test "an office's quota doesn't stop its retransmissions, a registrar or another
     quota: 2,
   ) fails :old_date
 
-  decision = Change { ..correction, action: :decide("nasrin", :new) }
+  decision = Change { id: ("savar", 0), revision: 1, action: :decide("nasrin", :new) }
   expect state.apply(filing("savar", 0), today, quota: 2).standing == :issued
   expect state.apply(decision, today, quota: 2).standing == :issued
   expect state.apply(filing("savar-2", 0), today, quota: 2).standing == :held

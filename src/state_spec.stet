@@ -91,7 +91,10 @@ spec fn State.refusal(self, change: Change, today: time.Date, quota: Int) -> Ref
     } else {
       none
     }
-    :decide(_, :new) => if has_run_out and form.serial is none { :full } else { none }
+    :decide(_, :new) => {
+      if has_run_out and form.serial is none { return :full }
+      if @is_issued_elsewhere(id, form.birth) { :already_issued } else { none }
+    }
     :decide(_, :reject) => if @is_merged_into(form) { :has_duplicates } else { none }
     :decide(_, :same(serial)) => {
       if not any other: FormId { other != id and @is_issued(other, serial) } {

@@ -200,6 +200,12 @@ try:
     for i in [0, FORMS // 2, FORMS - 1]:
         assert seconds_for(finds[i], shown[i]) < allowed, "FIND is slow"
 
+    # Nor may NEW look through a crowd of held reports for the one that's issued, here the last.
+    last = (FORMS - 1) // 2 * 2
+    assert ask("nasrin", ["DECIDE khulna 0 1 REJECT"]) == {0: "REJECTED khulna 0 2"}
+    assert ask("nasrin", [f"DECIDE khulna {last} 1 NEW"])[0].startswith("ISSUED ")
+    assert seconds_for("DECIDE khulna 2 1 NEW", "ERR already_issued") < allowed, "NEW is slow"
+
     # Sylhet's one form has as many revisions as the other offices have forms.
     ask("sylhet", ["REGISTER sylhet 1 2023-01-01 sylhet m6 - 1"])
     decide_over_and_over("sylhet 1")
