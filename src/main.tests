@@ -526,6 +526,17 @@ test "a rejected form that a correction is let off for doesn't hide another" {
   })
 }
 
+test "an office can't wipe out a rejection, though a registrar can decide the form again" {
+  with_rejected_form(() => {
+    expect send("savar", "CORRECT savar 1 2 {parul}") == "ERR form_rejected"
+    expect send("savar", "CORRECT savar 1 2 {rina}") == "ERR form_rejected"
+    expect send("savar", "CORRECT savar 1 1 {parul}") == "ERR stale"
+    expect send("savar", "REGISTER savar 2 {rina}") == "HELD savar 2 1"
+    expect send("nasrin", "MATCHES savar 2") == "LIST 1 END\nREJECTED savar 1 2 {rina}"
+    expect send("nasrin", "DECIDE savar 1 2 NEW") == "ISSUED savar 1 3 {first}"
+  })
+}
+
 test "only a rejected form's latest details count" {
   with_rejected_form(() => {
     expect send("savar", "CORRECT savar 1 2 {karim}") == "HELD savar 1 3"
