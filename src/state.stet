@@ -367,6 +367,15 @@ pub fn State.apply(edit self, change: Change, today: time.Date, quota: Int = off
       or (result.standing is :issued and (was is none or was?.standing == :issued))
   }
 
+  // Only a registrar changes a rejected form.
+  claim if change.action is not :decide(_, _) {
+    every id: FormId {
+      if (old @forms).row(id) is some(form) and form.standing is :rejected {
+        @forms.row(id) == form
+      }
+    }
+  }
+
   // A new form is saved as it was sent. It's held if it resembles another, and otherwise issued.
   claim if succeeds and was is none { change.action == :register(result.birth) }
   claim if succeeds and was is none {
