@@ -21,6 +21,7 @@
 15. FIND changes nothing.
 16. However many corrections an office sends, an issued form still resembles the birth that its number was last granted for.
 17. No request makes a form ISSUED while another ISSUED form has the same mother, date and birth order.
+18. Only a registrar can change a rejected form.
 
 ## Other rules
 - Birth order is the order within one delivery, so a single child is 1. A second report with the wrong order gets a number of its own. A registrar can reject it, but can't merge it until its office has corrected the order.
@@ -38,7 +39,7 @@
 - Forms with different birth orders never resemble each other, so correcting an issued form's order holds it. So does correcting the date or the place of one whose number was granted with no parent named.
 - For a form in data from before rule 16, the details that it has on upgrading count as those that its number was granted for, until its next NEW.
 - While a corrected form is held, those that are merged with it keep its number.
-- Correcting a held, merged or rejected form leaves it held. A HELD reply never has a number.
+- Correcting a held or merged form leaves it held. A HELD reply never has a number.
 - Later forms are compared with a form's latest details, whatever its standing.
 - Rejections in older data count too, but no form changes its standing when the data is opened.
 - Forms in older data get their marks once, as if each office's revisions had been made one form after another, in order of form number.

@@ -85,6 +85,7 @@ A list is `LIST count END` or `LIST count MORE`, and then up to five lines. In Q
 | `full` | The office's forms have 200,000 revisions in all, or the numbers have run out |
 | `unrelated` | In SAME, the two forms have no parent in common, in either position, and differ in date or place. `-` is no parent. Check that the number is from the right line |
 | `already_issued` | In NEW, another form is ISSUED with the same date, the same birth order and the same known mother. MATCHES lists it. **Reports that differ in any of those, or name no mother, are still left to the registrar** |
+| `form_rejected` | A form that stands rejected can't be corrected. Its office can file a new form, or a registrar can decide the old one again |
 
 A form is held if it has the birth order of another, even a rejected one, and either
 - they have a parent in common, and their dates are at most 180 days apart, or
@@ -94,7 +95,7 @@ When an issued form is corrected, that rule leaves out the forms that are merged
 
 A correction also holds an issued form unless, by the same rule, the new details resemble those that it had when it was last decided NEW, or else when it was filed. **Registrars: MATCHES may be empty for such a form, and HISTORY shows why it's held.** Compare its latest details with those earlier ones before you decide it NEW, since that grants its number to the birth that it now describes.
 
-**Only a rejected form's latest details count.** If its office corrects it to other details, it goes back to a registrar, but what it said before holds up nothing.
+**Only a rejected form's latest details count.** Its office can't change them, but what it said before an earlier correction holds up nothing.
 
 ### Checking a certificate
 FIND gives the form that was issued the number as its own, as it stands now. If the line says HELD, REJECTED or DUPLICATE, the certificate is in doubt or out of date, and a DUPLICATE line has the number that replaced it. Merging other forms with that form doesn't change the reply. FIND changes nothing and uses no quota.

@@ -538,9 +538,10 @@ test "an office can't wipe out a rejection, though a registrar can decide the fo
 }
 
 test "only a rejected form's latest details count" {
-  with_rejected_form(() => {
-    expect send("savar", "CORRECT savar 1 2 {karim}") == "HELD savar 1 3"
-    expect send("nasrin", "DECIDE savar 1 3 REJECT") == "REJECTED savar 1 4"
+  with_server(() => {
+    expect send("savar", "REGISTER savar 1 {rina}") == "ISSUED savar 1 1 {first}"
+    expect send("savar", "CORRECT savar 1 1 {karim}") == "HELD savar 1 2"
+    expect send("nasrin", "DECIDE savar 1 2 REJECT") == "REJECTED savar 1 3"
     expect send("savar", "REGISTER savar 2 {karim}") == "HELD savar 2 1"
     expect send("savar", "REGISTER savar 3 {rina}") == "ISSUED savar 3 1 {second}"
   })
@@ -597,7 +598,10 @@ test "an office can't correct its way past a review, or change a form under a re
     expect send("teknaf", "CORRECT teknaf 5 1 {karim}") == "HELD teknaf 5 2"
     expect send("nasrin", "DECIDE teknaf 5 1 SAME {first}") == "ERR stale"
     expect send("nasrin", "DECIDE teknaf 5 2 REJECT") == "REJECTED teknaf 5 3"
-    expect send("teknaf", "CORRECT teknaf 5 3 {karim}") == "HELD teknaf 5 4"
+    expect send("teknaf", "CORRECT teknaf 5 3 {parul}") == "ERR form_rejected"
+
+    // A late copy of the correction that was accepted is still answered.
+    expect send("teknaf", "CORRECT teknaf 5 1 {karim}") == "REJECTED teknaf 5 3"
   })
 }
 

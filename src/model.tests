@@ -120,6 +120,7 @@ fn Model.outcome(self, change: Change) -> Row fails Refusal {
     :register(_) => if @suspects(row).is_empty() { :issued } else { :held }
     :correct(birth) => {
       if has_duplicates and birth.order != row.birth.order { fail :has_duplicates }
+      if row.standing == :rejected { fail :form_rejected }
       merges_stand = not has_duplicates or identity(row.birth) == identity(birth)
       resembled = @suspects(row)
       row.birth = birth

@@ -82,6 +82,7 @@ pub type Refusal =
   | no_such_mark
   | unrelated
   | already_issued
+  | form_rejected
 
 pub State is saved_state.Stored {
   // This runs after every change, and nothing is saved if a rule is broken.
@@ -542,6 +543,7 @@ fn State.register(edit self, id: FormId, birth: Birth) -> Form fails Refusal {
 fn State.correct(self, id: FormId, form: Form, birth: Birth) -> Form fails Refusal {
   has_duplicates = @has_duplicates(form)
   if has_duplicates and birth.order != form.birth.order { fail :has_duplicates }
+  if form.standing is :rejected { fail :form_rejected }
   corrected = Form { ..form, birth, uncorrected: form.baseline() }
 
   // Comparing with the latest details would let small corrections add up to another child.

@@ -86,10 +86,9 @@ spec fn State.refusal(self, change: Change, today: time.Date, quota: Int) -> Ref
   if form.revision != change.revision { return :stale }
   match change.action {
     :register(_) => none
-    :correct(birth) => if @is_merged_into(form) and birth.order != form.birth.order {
-      :has_duplicates
-    } else {
-      none
+    :correct(birth) => {
+      if @is_merged_into(form) and birth.order != form.birth.order { return :has_duplicates }
+      if form.standing is :rejected { :form_rejected } else { none }
     }
     :decide(_, :new) => {
       if has_run_out and form.serial is none { return :full }
