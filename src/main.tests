@@ -681,6 +681,25 @@ test "small corrections can't add up to another child, even across a restart" {
   })
 }
 
+test "a correction that changes nothing is refused, whatever the form's standing" {
+  with_server(() => {
+    expect send("savar", "REGISTER savar 1 {rina}") == "ISSUED savar 1 1 {first}"
+    expect send("teknaf", "REGISTER teknaf 1 {rina}") == "HELD teknaf 1 1"
+    expect send("savar", "CORRECT savar 1 1 {rina}") == "ERR no_change"
+    expect send("savar", "FIND {first}") == "ISSUED savar 1 1 {first} {rina}"
+    expect send("teknaf", "CORRECT teknaf 1 1 2027-01-03 SAVAR M1 F1 01") == "ERR no_change"
+    expect send("nasrin", "DECIDE teknaf 1 1 SAME {first}") == "DUPLICATE teknaf 1 2 {first}"
+    expect send("teknaf", "CORRECT teknaf 1 2 {rina}") == "ERR no_change"
+    expect send("teknaf", "CORRECT teknaf 1 1 {rina}") == "ERR stale"
+
+    // A retransmission has the form's details too, but is answered.
+    for _ in 0..2 {
+      expect send("savar", "CORRECT savar 1 1 2027-01-03 dhaka m1 f1 1")
+        == "ISSUED savar 1 2 {first}"
+    }
+  })
+}
+
 // ## Reading
 
 test "an office reads only its own forms, and a registrar reads any" {
