@@ -368,6 +368,16 @@ pub fn State.apply(edit self, change: Change, today: time.Date, quota: Int = off
       or (result.standing is :issued and (was is none or was?.standing == :issued))
   }
 
+  // If an office's request leaves a form's details as they were, it leaves the whole form alone, so
+  // it can't put its number in doubt.
+  claim if change.action is not :decide(_, _) {
+    every id: FormId {
+      if (old @forms).row(id) is some(form) and @forms.row(id)?.birth == form.birth {
+        @forms.row(id) == form
+      }
+    }
+  }
+
   // Only a registrar changes a rejected form.
   claim if change.action is not :decide(_, _) {
     every id: FormId {
