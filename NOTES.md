@@ -45,6 +45,7 @@
 - Forms in older data get their marks once, as if each office's revisions had been made one form after another, in order of form number.
 - A mark or a revision after AFTER may have any number of digits. So a huge one gets `no_such_mark` or an empty list, and isn't malformed.
 - `old_date` ranks among the errors as `future_date` does. A form that's already on file with such a date can still be resent, shown, decided, and corrected to a good date, which holds it if that's over 180 days away.
+- `unrelated`, `already_issued`, `form_rejected` and `no_change` rank after every other error, and `form_rejected` before `no_change`. Swapping the mother and the father is a change.
 - A form can't give one reference for both parents.
 - An office's quota never stops a retransmission, a registrar or a request that only reads.
 - A full or failing disk gives `ERR try_again`. So does full memory, even to a registrar's decision, since the whole register is kept there.

@@ -86,6 +86,7 @@ A list is `LIST count END` or `LIST count MORE`, and then up to five lines. In Q
 | `unrelated` | In SAME, the two forms have no parent in common, in either position, and differ in date or place. `-` is no parent. Check that the number is from the right line |
 | `already_issued` | In NEW, another form is ISSUED with the same date, the same birth order and the same known mother. MATCHES lists it. **Reports that differ in any of those, or name no mother, are still left to the registrar** |
 | `form_rejected` | A form that stands rejected can't be corrected. Its office can file a new form, or a registrar can decide the old one again |
+| `no_change` | The correction's details mean the same as the form's, whatever its standing |
 
 A form is held if it has the birth order of another, even a rejected one, and either
 - they have a parent in common, and their dates are at most 180 days apart, or

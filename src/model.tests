@@ -121,6 +121,7 @@ fn Model.outcome(self, change: Change) -> Row fails Refusal {
     :correct(birth) => {
       if has_duplicates and birth.order != row.birth.order { fail :has_duplicates }
       if row.standing == :rejected { fail :form_rejected }
+      if details_text(birth) == details_text(row.birth) { fail :no_change }
       merges_stand = not has_duplicates or identity(row.birth) == identity(birth)
       resembled = @suspects(row)
       row.birth = birth

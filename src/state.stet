@@ -83,6 +83,7 @@ pub type Refusal =
   | unrelated
   | already_issued
   | form_rejected
+  | no_change
 
 pub State is saved_state.Stored {
   // This runs after every change, and nothing is saved if a rule is broken.
@@ -554,6 +555,7 @@ fn State.correct(self, id: FormId, form: Form, birth: Birth) -> Form fails Refus
   has_duplicates = @has_duplicates(form)
   if has_duplicates and birth.order != form.birth.order { fail :has_duplicates }
   if form.standing is :rejected { fail :form_rejected }
+  if birth == form.birth { fail :no_change }
   corrected = Form { ..form, birth, uncorrected: form.baseline() }
 
   // Comparing with the latest details would let small corrections add up to another child.

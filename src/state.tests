@@ -26,6 +26,22 @@ test "an office's quota doesn't stop its retransmissions, a registrar or another
   expect state.apply(filing("savar-2", 0), today, quota: 2).standing == :held
 }
 
+test "a rejected or unchanged form's correction is refused last, and uses no quota" {
+  var state = State {}
+  _ = state.apply(filing("savar", 1), today)
+  var correction = Change { id: ("savar", 1), revision: 1, action: :correct(rina) }
+  reason = each(Refusal.no_change, Refusal.form_rejected)
+  if reason is :form_rejected {
+    _ = state.apply(Change { ..correction, action: :decide("nasrin", :reject) }, today)
+    correction.revision = 2
+  }
+
+  used = correction.revision
+  expect state.apply(correction, today, quota: used) fails :full
+  expect state.apply(correction, today, quota: used + 1) fails reason
+  expect state.apply(filing("savar", 2), today, quota: used + 1).mark == used + 1
+}
+
 test "an office that's full is still told of decisions, and of no other office's forms" {
   var state = State {}
   for office in ["sava", "savar", "savar-2"] {

@@ -88,7 +88,8 @@ spec fn State.refusal(self, change: Change, today: time.Date, quota: Int) -> Ref
     :register(_) => none
     :correct(birth) => {
       if @is_merged_into(form) and birth.order != form.birth.order { return :has_duplicates }
-      if form.standing is :rejected { :form_rejected } else { none }
+      if form.standing is :rejected { return :form_rejected }
+      if birth == form.birth { :no_change } else { none }
     }
     :decide(_, :new) => {
       if has_run_out and form.serial is none { return :full }
