@@ -1016,6 +1016,51 @@ test "a desk that can't save older forms' marks answers nobody until it can" {
   })
 }
 
+// ## Data from before corrections and decisions were checked as they are now
+
+// The build of commit 68aded7 saved this, having accepted the requests below in this order. Each is
+// given with its sender, and with the standing that its form had in the end.
+const unchecked_data = embed "../test/unchecked_data/"
+
+const unchecked_requests: List<(Text, Text, Text)> = [
+  ("savar", "REGISTER savar 1 {rina}", "ISSUED savar 1 2 {first}"),
+  ("savar", "CORRECT savar 1 1 {rina}", "ISSUED savar 1 2 {first}"),
+  ("teknaf", "REGISTER teknaf 1 {rina}", "ISSUED teknaf 1 2 {second}"),
+  ("nasrin", "DECIDE teknaf 1 1 NEW", "ISSUED teknaf 1 2 {second}"),
+  ("savar", "REGISTER savar 2 2019-02-02 dhaka m5 f5 1", "ISSUED savar 2 2 {third}"),
+  ("savar", "CORRECT savar 2 1 {parul}", "ISSUED savar 2 2 {third}"),
+  ("teknaf", "REGISTER teknaf 2 {karim}", "DUPLICATE teknaf 2 4 {second}"),
+  ("nasrin", "DECIDE teknaf 2 1 REJECT", "DUPLICATE teknaf 2 4 {second}"),
+  ("teknaf", "CORRECT teknaf 2 2 2026-12-01 savar m3 f3 1", "DUPLICATE teknaf 2 4 {second}"),
+  ("nasrin", "DECIDE teknaf 2 3 SAME {second} 2", "DUPLICATE teknaf 2 4 {second}"),
+]
+
+test "older requests that would now be held or refused are still answered, and their forms stand" {
+  with_server(files: unchecked_data, () => {
+    start_on_old_data()
+    for (caller, request, standing) in unchecked_requests {
+      expect send(caller, request) == standing
+    }
+
+    expect send("nasrin", "QUEUE") == "LIST 0 END"
+    expect send("nasrin", "DECIDE {each("savar", "teknaf")} 1 2 NEW") == "ERR already_issued"
+  })
+}
+
+test "an older form's number counts as granted for the details that it has on upgrading" {
+  with_server(files: unchecked_data, () => {
+    start_on_old_data()
+    expect send("savar", "CORRECT savar 2 2 2020-05-06 teknaf m9 f9 1")
+      == "ISSUED savar 2 3 {third}"
+    power_loss()
+    start_on_old_data()
+
+    // These are the details that it was filed with, and some that resemble only its latest.
+    correction = each("2019-02-02 dhaka m5 f5 1", "2020-11-02 teknaf m9 f9 1")
+    expect send("savar", "CORRECT savar 2 3 {correction}") == "HELD savar 2 4"
+  })
+}
+
 // ## Any requests, from anyone
 
 test "every reply is the one that the model gives, across a restart" (
