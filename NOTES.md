@@ -1,8 +1,5 @@
 # Notes
 
-## Open questions
-- **Should an office be able to FIND a number that another office's form was issued?** The ticket gives FIND to offices and sets no limit, but doesn't name rule 8. Numbers count up, so any office could read every numbered birth's date, place and parents. So rule 8 is kept, and that FIND gets `ERR denied`. A clerk who's handed another office's certificate has to ask a registrar. If clerks should check those themselves, rule 8 has to say what they may see, such as the standing alone.
-
 ## Rules that must always hold
 1. An accepted request is answered when it's sent again, and never creates another number or changes anything. That's so however late it arrives, even after a restart or a change to the rules.
 2. What the desk has told an office is never lost in a crash.
@@ -27,7 +24,7 @@
 - Birth order is the order within one delivery, so a single child is 1. A second report with the wrong order gets a number of its own. A registrar can reject it, but can't merge it until its office has corrected the order.
 - README.md's rule for a suspected duplicate, with its 180 days, applies within one office too. A second report that it misses gets a number, as when the year is wrong but possible, or the only parent's reference is mistyped or has lost a leading zero.
 - A refusal isn't remembered, so a late copy of a refused request is accepted if the reason has gone, as when a CORRECT overtakes its REGISTER. It's still made only once.
-- An office may learn what HELD and a new number tell it. With a made-up form it can find out whether a parent has a child on record near a date, and with about nine the exact day. It can then correct those forms, but HISTORY shows a registrar what they said before. Only its quota limits this.
+- An office may learn what HELD and a new number tell it. With a made-up form it can find out whether a parent has a child on record near a date, and with about nine the exact day. It can then correct those forms, which holds them if they no longer resemble what was filed, and HISTORY shows a registrar what they said before. Only its quota limits this.
 - A number is a serial that counts up, and a check digit. It holds no date or place, since those can be corrected.
 - An office's FIND gets `ERR denied` if the number was issued to another office's form, even when one of its own is merged with that form. It gets `no_such_number` only if the number was never issued, so a real certificate is never called unknown. The difference tells it how many numbers have been issued, as rule 8 allows.
 - The first serial is 1000000001. A number below that is `bad_number` in FIND as in DECIDE, even if its check digit is right.
@@ -37,7 +34,6 @@
 - Older data may have two ISSUED forms with one mother, date and order. Both stay so, and NEW on either gets `already_issued` while the other does.
 - A correction holds an issued form that then resembles an issued or held one, even if a registrar has told the two apart before.
 - Forms with different birth orders never resemble each other, so correcting an issued form's order holds it. So does correcting the date or the place of one whose number was granted with no parent named.
-- For a form in data from before rule 16, the details that it has on upgrading count as those that its number was granted for, until its next NEW.
 - While a corrected form is held, those that are merged with it keep its number.
 - Correcting a held or merged form leaves it held. A HELD reply never has a number.
 - Later forms are compared with a form's latest details, whatever its standing.

@@ -37,6 +37,10 @@ ask f savar-demo-token-1 CORRECT savar 17 1 2027-01-03 dhaka m501 f772 1
 
 SIGTERM stops it. After the first start, set `DATA_THERE=1`, and it won't start again from the first number if its data goes missing. That doesn't notice an old copy of the data, and **starting from an old copy would issue numbers a second time.**
 
+**The desk trusts its clock,** so keep that right. If it's fast, the desk issues numbers for births that haven't happened, and HISTORY keeps the wrong day for ever. If it's slow, real births get `ERR future_date`.
+
+**An upgrade may need more memory,** since the whole register is kept there. Once that's nearly full, every change gets `ERR try_again`, even a registrar's, so raise `STET_MEMORY` first. With 256M, this build took about 670,000 issued forms, where the one before `already_issued` took about 790,000. Corrections need more. Earlier builds can't open the data once this one has accepted a correction.
+
 The first start on data from before CHANGES gives its forms their marks, which takes about 10 seconds for a million. If that's cut short, the next start goes on with it. It needs room on the disk, and the desk won't start until it has that. Earlier builds can't open the data afterwards.
 
 ## The protocol
@@ -94,7 +98,7 @@ A form is held if it has the birth order of another, even a rejected one, and ei
 
 When an issued form is corrected, that rule leaves out the forms that are merged with it, and the rejected ones that it resembled just before. So rejecting a stray second report doesn't hold up the true form's corrections, even one that brings it closer to the rejected form. HISTORY shows such a correction.
 
-A correction also holds an issued form unless, by the same rule, the new details resemble those that it had when it was last decided NEW, or else when it was filed. **Registrars: MATCHES may be empty for such a form, and HISTORY shows why it's held.** Compare its latest details with those earlier ones before you decide it NEW, since that grants its number to the birth that it now describes.
+A correction also holds an issued form unless, by the same rule, the new details resemble those that it had when it was last decided NEW, or else when it was filed. **Registrars: MATCHES may be empty for such a form, and HISTORY shows why it's held.** Compare its latest details with those earlier ones before you decide it NEW, since that grants its number to the birth that it now describes. For a form that was on file before this rule, the earlier details are those that it had on upgrading, until its next NEW.
 
 **Only a rejected form's latest details count.** Its office can't change them, but what it said before an earlier correction holds up nothing.
 
@@ -156,26 +160,31 @@ These are in src/state.stet.
 Requests:
 - An accepted request is never forgotten. Sending it again succeeds and changes nothing.
 - A refused request changes nothing. The refusal isn't remembered, so a late copy may be accepted once the reason has gone.
-- A change is accepted unless one of the errors from `future_date` to `full` applies, and then it's refused for that reason.
+- A change is accepted unless one of the errors from `future_date` to `no_change` applies, and then it's refused for that reason.
 - No request gives a form a date before 1900 or after today, or changes any form but the one that it names.
 
 Filing and correcting:
 - A new form or a correction is saved as it was sent.
 - A new form is held if it resembles another by the rule above, and otherwise gets the next number. The search misses no form that fits the rule.
-- A corrected form that wasn't issued is held. One that was issued stays so, with the same number, except in two cases, where it's held:
+- A corrected form that wasn't issued is held. One that was issued stays so, with the same number, except in three cases, where it's held:
+  - It no longer resembles the details that it had when it was last decided NEW, or else when it was filed.
   - It now resembles another form. Those that are merged with it don't count, nor do rejected ones that it resembled just before.
   - Others are merged with it, and the correction changes its date or a parent, or its place if it names no parent.
+- An office can't change anything about a form without changing its details, and can't change a rejected form at all.
 - No office can get a number for a form that resembles a rejected one. But a form that already had its number and already resembled the rejected one keeps it, and only a rejected form's latest details count.
 
 Decisions:
 - Only a DECIDE merges a form or takes it out of review.
 - A decision gives the form the standing and the number that the registrar asked for, and leaves its details alone.
 - A merge is made only if both forms are at the revisions that the registrar gave.
+- A merge is made only if the two forms have a parent in common, or the same date and place. They may still be two children's, such as siblings', and that's left to the registrar.
 
 Numbers:
 - Forms with different birth orders, such as twins', never resemble each other or share a number.
 - Two forms share a number only if a registrar merged one of them.
-- While forms share a number, no office can change the date, parents or birth order of one without putting it under review. A form whose number isn't shared has no such guard.
+- While forms share a number, no office can change the date, parents or birth order of one without putting it under review.
+- However many corrections its office sends, an issued form resembles the birth that its number was last granted for. Two children can resemble each other, so a number that was granted with no parent named, say, can still pass to any child of that date, place and order.
+- No request makes a form ISSUED while another ISSUED form has the same known mother, date and birth order.
 - A number never moves to another form, and a form never gets a second number of its own. The store also checks this on every change, and that no request is forgotten.
 
 Marks and history:
@@ -210,8 +219,8 @@ These hold once the token's owner has been found.
 - **Today:** which day it is in Bangladesh.
 - **Pages:** that a page has the first five lines that the register picked, and says MORE only if there's a sixth. So it's only tested that an office which follows the marks catches up, as it does through crashes and changes between pages.
 - **QUEUE and MATCHES:** that a registrar may ask for them, and all that QUEUE lists. For MATCHES, lists that are longer than a page, merged forms that no longer resemble their original, the order, and that it lists no other form.
-- **Speed:** that FIND and every page are quick among many forms or revisions. So is correcting a date or a place, even if thousands of copies of the form were rejected. A correction that changes a parent may visit each of those, and any correction visits each form that's merged with its own. Other requests wait meanwhile.
+- **Speed:** that FIND and every page are quick among many forms or revisions. So is refusing a NEW among many held copies, and correcting a date or a place, even if thousands of copies of the form were rejected. A correction that changes a parent may visit each of those, and any correction visits each form that's merged with its own. Other requests wait meanwhile.
 - **Faults:** that replies stay true, and a number leads to the same form, through restarts, crashes, power cuts, a bad disk and requests that arrive together. These are simulated, and test/run.py kills the built server amid lost and repeated datagrams.
-- **Older data:** that its forms keep their standings, its requests are still answered, its rejections count and FIND finds its numbers (test/old_data.py). Also which marks and history its forms get, even if that first start crashes. It's proved only that giving the marks changes nothing else.
+- **Older data:** that its forms keep their standings, its requests are still answered, its rejections count and FIND finds its numbers (test/old_data.py). That a correction is compared with the details that its form had on upgrading. Also which marks and history its forms get, even if that first start crashes. It's proved only that giving the marks changes nothing else.
 - **Lost data:** that `DATA_THERE=1` stops a desk whose data is missing. test/lost_data.py also removes or empties each of its files in turn. Nothing notices an old copy of the data, or a journal that loses its end between a crash and the next start. Either one makes the desk issue numbers a second time.
 - **The whole server,** against a slow model. Random requests from offices, registrars and a stranger are sent as datagrams, across a power cut, and every reply has to be the model's. Another test has an office pry at registers that differ only in what it may not learn.

@@ -1,5 +1,7 @@
 # Reviews
 
+The owner has since decided on the gaps below. The desk now holds the correction in 4, and refuses the requests in 2, 11, 12 and 15, and the correction of a rejected form in 13. The rest stay as limits.
+
 ## 2027-01-07, at edfb6e1
 **No bug found.** These were tried on the built server:
 - 100,000 requests of every kind against a separate model written from README.md, with kills and restarts. They had dates 180 and 181 days apart, leap days, 1900 and today, missing and swapped parents, offices whose names begin alike, the longest fields, late copies and later pages. Every reply matched.
