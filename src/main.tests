@@ -18,9 +18,24 @@ const parul = "2020-05-05 teknaf m9 f9 1"
 const rina_by_father = "2027-01-03 savar - f1 1"
 const rina_amended = "2027-01-03 savar m1 f2 1"
 
+// The details of births that have nothing in common, for `n` from 2 on.
+fn child(n: Int) -> Text { "2026-12-01 savar m{n} f{n} 1" }
+
 // The numbers that a new desk issues.
 const first = "10000000016"
 const second = "10000000027"
+const third = "10000000034"
+const fourth = "10000000042"
+const fifth = "10000000050"
+const sixth = "10000000069"
+const seventh = "10000000075"
+
+// The first number, with its last two digits swapped.
+const mistyped = "10000000061"
+
+// A scene begins on this day, at 15:00 in Bangladesh.
+const today = "2027-03-01"
+const tomorrow = "2027-03-02"
 
 fn token(name: Str) -> Text { "{name}-0123456789abcdef" }
 
@@ -47,6 +62,9 @@ fn exchange(link: Str, datagram: [u8]) -> Text {
 fn send(caller: Str, request: Str, link: Int = 0) -> Text {
   exchange("{caller}-{link}", "t {token(caller)} {request}").trim_prefix("t ").trim_end()
 }
+
+// The reply to a request for a list that isn't empty. `ending` is END or MORE.
+fn page(ending: Str, lines: [Text]) -> Text { "LIST {lines.size} {ending}\n{lines.join("\n")}" }
 
 test "a retransmission gets the same number, even after a restart" {
   with_server(() => {
@@ -244,8 +262,8 @@ test "when two offices report a birth at once, one gets a number and the other i
 
 test "a birth can't be later than today in Bangladesh" {
   with_server(() => {
-    request = "REGISTER savar 17 2027-03-02 savar m1 f1 1"
-    move_clock(8h)  // It's 23:00 on 1 March there.
+    request = "REGISTER savar 17 {tomorrow} savar m1 f1 1"
+    move_clock(8h)  // It's 23:00 there.
     expect send("savar", request) == "ERR future_date"
     move_clock(1h)
     expect send("savar", request) == "ISSUED savar 17 1 {first}"
@@ -335,7 +353,7 @@ test "a form can't be merged with a twin, with itself, or with a number that isn
     expect send("nasrin", "DECIDE teknaf 5 1 SAME {second}") == "ERR no_such_number"
     expect send("savar", "REGISTER savar 18 {rinas_twin}") == "ISSUED savar 18 1 {second}"
     expect send("nasrin", "DECIDE teknaf 5 1 SAME {second}") == "ERR other_order"
-    expect send("nasrin", "DECIDE teknaf 5 1 SAME 10000000061") == "ERR bad_number"
+    expect send("nasrin", "DECIDE teknaf 5 1 SAME {mistyped}") == "ERR bad_number"
     expect send("nasrin", "DECIDE savar 17 1 SAME {first}") == "ERR no_such_number"
     expect send("nasrin", "DECIDE savar 17 1 REJECT") == "REJECTED savar 17 2"
     expect send("nasrin", "DECIDE teknaf 5 1 SAME {first}") == "ERR no_such_number"
@@ -354,16 +372,16 @@ test "a merge needs a parent in common, or the same date and place" {
 
     // The year is wrong, and the father is in the mother's place.
     expect send("teknaf", "REGISTER teknaf 2 2026-01-03 dhaka f1 - 1")
-      == "ISSUED teknaf 2 1 10000000034"
+      == "ISSUED teknaf 2 1 {third}"
     expect send("nasrin", "DECIDE teknaf 2 1 SAME {second}") == "DUPLICATE teknaf 2 2 {second}"
 
     // The only parent is mistyped.
     expect send("teknaf", "REGISTER teknaf 3 2027-01-03 savar m01 - 1")
-      == "ISSUED teknaf 3 1 10000000042"
+      == "ISSUED teknaf 3 1 {fourth}"
     expect send("nasrin", "DECIDE teknaf 3 1 SAME {second}") == "DUPLICATE teknaf 3 2 {second}"
 
     expect send("teknaf", "REGISTER teknaf 4 2027-01-03 dhaka m2 - 1")
-      == "ISSUED teknaf 4 1 10000000050"
+      == "ISSUED teknaf 4 1 {fifth}"
     expect send("nasrin", "DECIDE teknaf 4 1 SAME {second}") == "ERR unrelated"
   })
 }
@@ -408,11 +426,11 @@ test "NEW is refused while an issued form has the same known mother, date and or
     expect send("teknaf", "REGISTER teknaf 2 2027-01-03 savar m2 f1 1") == "HELD teknaf 2 1"
     expect send("nasrin", "DECIDE teknaf 2 1 NEW") == "ISSUED teknaf 2 2 {third}"
     expect send("teknaf", "REGISTER teknaf 3 2027-01-03 savar - - 1") == "HELD teknaf 3 1"
-    expect send("nasrin", "DECIDE teknaf 3 1 NEW") == "ISSUED teknaf 3 2 10000000042"
+    expect send("nasrin", "DECIDE teknaf 3 1 NEW") == "ISSUED teknaf 3 2 {fourth}"
   })
 }
 
-test "a report with another date or order is left to the registrar too" {
+test "NEW is left to the registrar if the report has another date, mother or order" {
   with_server(() => {
     expect send("savar", "REGISTER savar 1 {rina}") == "ISSUED savar 1 1 {first}"
     report = each("2027-01-02 savar m1 f1 1", "2027-01-03 savar f1 m1 1", rinas_twin)
@@ -435,7 +453,7 @@ test "when two registrars decide two reports of one child NEW at once, it gets o
   })
 }
 
-test "nor does NEW bring back a form's own number while the child has another" {
+test "NEW doesn't bring back a form's own number while the child has another" {
   with_two_held_reports(() => {
     expect send("nasrin", "DECIDE savar 2 1 NEW") == "ISSUED savar 2 2 {second}"
     expect send("nasrin", "DECIDE savar 2 2 NEW") == "ISSUED savar 2 3 {second}"
@@ -465,7 +483,7 @@ test "a rejected birth that's filed again waits for a registrar, who is shown wh
     expect send("teknaf", "REGISTER teknaf 1 {report}") == "HELD teknaf 1 1"
     expect send("savar", "REGISTER savar 2 {rina}") == "HELD savar 2 1"
     expect send("nasrin", "MATCHES savar 2")
-      == "LIST 2 END\nREJECTED savar 1 2 {rina}\nHELD teknaf 1 1 {report}"
+      == page("END", ["REJECTED savar 1 2 {rina}", "HELD teknaf 1 1 {report}"])
 
     // The rejected form's number isn't used again.
     expect send("nasrin", "DECIDE savar 2 1 NEW") == "ISSUED savar 2 2 {second}"
@@ -475,8 +493,7 @@ test "a rejected birth that's filed again waits for a registrar, who is shown wh
 test "a rejection holds up only the forms that resemble it, and outlasts a restart" {
   with_rejected_form(() => {
     expect send("savar", "REGISTER savar 2 {rinas_twin}") == "ISSUED savar 2 1 {second}"
-    expect send("savar", "REGISTER savar 3 2026-07-06 savar m1 f2 1")
-      == "ISSUED savar 3 1 10000000034"
+    expect send("savar", "REGISTER savar 3 2026-07-06 savar m1 f2 1") == "ISSUED savar 3 1 {third}"
     start([])
     expect send("savar", "REGISTER savar 4 2026-07-07 savar m2 f1 1") == "HELD savar 4 1"
   })
@@ -487,7 +504,7 @@ test "an issued form that's corrected into a rejected birth is held" {
     expect send("savar", "REGISTER savar 2 2026-12-01 savar m7 f7 1") == "ISSUED savar 2 1 {second}"
     correction = each(rina, "2027-01-03 savar m1 f7 1")
     expect send("savar", "CORRECT savar 2 1 {correction}") == "HELD savar 2 2"
-    expect send("nasrin", "MATCHES savar 2") == "LIST 1 END\nREJECTED savar 1 2 {rina}"
+    expect send("nasrin", "MATCHES savar 2") == page("END", ["REJECTED savar 1 2 {rina}"])
   })
 }
 
@@ -504,7 +521,7 @@ fn with_rejected_stray(scenario: fn()) {
 test "rejecting a stray second report doesn't hold up the true form's corrections" {
   with_rejected_stray(() => {
     expect send("savar", "CORRECT savar 1 1 2027-01-02 dhaka m1 f1 1") == "ISSUED savar 1 2 {first}"
-    expect send("nasrin", "MATCHES savar 1") == "LIST 1 END\nREJECTED teknaf 1 2 {rina}"
+    expect send("nasrin", "MATCHES savar 1") == page("END", ["REJECTED teknaf 1 2 {rina}"])
   })
 }
 
@@ -532,7 +549,7 @@ test "an office can't wipe out a rejection, though a registrar can decide the fo
     expect send("savar", "CORRECT savar 1 2 {rina}") == "ERR form_rejected"
     expect send("savar", "CORRECT savar 1 1 {parul}") == "ERR stale"
     expect send("savar", "REGISTER savar 2 {rina}") == "HELD savar 2 1"
-    expect send("nasrin", "MATCHES savar 2") == "LIST 1 END\nREJECTED savar 1 2 {rina}"
+    expect send("nasrin", "MATCHES savar 2") == page("END", ["REJECTED savar 1 2 {rina}"])
     expect send("nasrin", "DECIDE savar 1 2 NEW") == "ISSUED savar 1 3 {first}"
   })
 }
@@ -607,7 +624,7 @@ test "an office can't correct its way past a review, or change a form under a re
 
 test "a merge that's delayed doesn't join a form to details that the registrar never saw" {
   with_held_form(() => {
-    expect send("nasrin", "MATCHES teknaf 5") == "LIST 1 END\nISSUED savar 17 1 {first} {rina}"
+    expect send("nasrin", "MATCHES teknaf 5") == page("END", ["ISSUED savar 17 1 {first} {rina}"])
     expect send("savar", "CORRECT savar 17 1 {rina_amended}") == "ISSUED savar 17 2 {first}"
     expect send("nasrin", "DECIDE teknaf 5 1 SAME {first}") == "ERR stale"
     expect send("nasrin", "DECIDE teknaf 5 1 SAME {first} {each(1, 3)}") == "ERR stale"
@@ -637,7 +654,7 @@ test "a correction can't quietly turn a merged form into another child's" {
   })
 }
 
-test "nor can two corrections, each of which resembles the details before it" {
+test "two small corrections can't turn a merged form into another child's" {
   with_held_form(() => {
     expect send("nasrin", "DECIDE teknaf 5 1 SAME {first}") == "DUPLICATE teknaf 5 2 {first}"
     halfway =
@@ -715,8 +732,8 @@ test "an office reads only its own forms, and a registrar reads any" {
 test "a registrar finds a held form and what it resembles" {
   with_held_form(() => {
     expect send("savar", "REGISTER savar 18 {rinas_twin}") == "ISSUED savar 18 1 {second}"
-    expect send("nasrin", "QUEUE") == "LIST 1 END\nHELD teknaf 5 1 {rina_by_father}"
-    expect send("nasrin", "MATCHES teknaf 5") == "LIST 1 END\nISSUED savar 17 1 {first} {rina}"
+    expect send("nasrin", "QUEUE") == page("END", ["HELD teknaf 5 1 {rina_by_father}"])
+    expect send("nasrin", "MATCHES teknaf 5") == page("END", ["ISSUED savar 17 1 {first} {rina}"])
     expect send("nasrin", "DECIDE teknaf 5 1 SAME {first}") == "DUPLICATE teknaf 5 2 {first}"
     expect send("nasrin", "QUEUE") == "LIST 0 END"
   })
@@ -727,7 +744,7 @@ test "a registrar finds the forms that share a number, even once they no longer 
     expect send("nasrin", "DECIDE teknaf 5 1 SAME {first}") == "DUPLICATE teknaf 5 2 {first}"
     expect send("savar", "CORRECT savar 17 1 {karim}") == "HELD savar 17 2"
     expect send("nasrin", "MATCHES savar 17")
-      == "LIST 1 END\nDUPLICATE teknaf 5 2 {first} {rina_by_father}"
+      == page("END", ["DUPLICATE teknaf 5 2 {first} {rina_by_father}"])
   })
 }
 
@@ -739,18 +756,13 @@ test "a long list comes in pages" {
 
     lines = List.filled_by(6, i => "HELD teknaf {7 + i} 1 {report}")
     list = each("QUEUE", "MATCHES savar 17")
-    expect send("nasrin", list) == "LIST 5 MORE\n{lines[..5].join("\n")}"
-    expect send("nasrin", "{list} AFTER teknaf 11") == "LIST 1 END\n{lines[5]}"
-    expect send("nasrin", "{list} AFTER teknaf 7") == "LIST 5 END\n{lines[1..].join("\n")}"
+    expect send("nasrin", list) == page("MORE", lines[..5])
+    expect send("nasrin", "{list} AFTER teknaf 11") == page("END", lines[5..])
+    expect send("nasrin", "{list} AFTER teknaf 7") == page("END", lines[1..])
   })
 }
 
 // ## What has changed
-
-// The details of births that have nothing in common, for `n` from 2 on.
-fn child(n: Int) -> Text { "2026-12-01 savar m{n} f{n} 1" }
-
-fn page(ending: Str, lines: [Text]) -> Text { "LIST {lines.size} {ending}\n{lines.join("\n")}" }
 
 // Savar and Teknaf catch up as their forms are filed, decided and corrected.
 fn with_changed_forms(scenario: fn()) {
@@ -773,16 +785,16 @@ fn with_changed_forms(scenario: fn()) {
     expect send("savar", "CHANGES savar") == page("MORE", [
       "1 ISSUED savar 9 1 {first} {rina}",
       "2 ISSUED savar 2 1 {second} {child(2)}",
-      "3 ISSUED savar 3 1 10000000034 {child(3)}",
-      "4 ISSUED savar 4 1 10000000042 {child(4)}",
-      "5 ISSUED savar 5 1 10000000050 {child(5)}",
+      "3 ISSUED savar 3 1 {third} {child(3)}",
+      "4 ISSUED savar 4 1 {fourth} {child(4)}",
+      "5 ISSUED savar 5 1 {fifth} {child(5)}",
     ])
     expect send("nasrin", "DECIDE savar 2 1 REJECT") == "REJECTED savar 2 2"
     power_loss()
     start([])
     expect send("savar", "CHANGES savar AFTER 5") == page("END", [
-      "6 ISSUED savar 6 1 10000000069 {child(6)}",
-      "7 ISSUED savar 7 1 10000000075 {child(7)}",
+      "6 ISSUED savar 6 1 {sixth} {child(6)}",
+      "7 ISSUED savar 7 1 {seventh} {child(7)}",
       "8 REJECTED savar 2 2 {child(2)}",
     ])
 
@@ -819,8 +831,6 @@ test "CHANGES reports a malformed part, then a denial, then a mark that's out of
 
 // ## A form's past
 
-const today = "2027-03-01"
-
 test "HISTORY shows each accepted change once, with its sender and how it left the form" {
   with_changed_forms(() => {
     expect send("savar", "HISTORY savar 9") == page("END", [
@@ -850,14 +860,14 @@ test "HISTORY reports a malformed part, then a denial, then a form that was neve
 
 test "a line of history keeps the day in Bangladesh when it was first accepted" {
   with_server(() => {
-    move_clock(8h)  // It's 23:00 on 1 March there.
+    move_clock(8h)  // It's 23:00 there.
     expect send("savar", "REGISTER savar 1 {rina}") == "ISSUED savar 1 1 {first}"
     move_clock(1h)
     expect send("savar", "REGISTER savar 1 {rina}") == "ISSUED savar 1 1 {first}"
     expect send("nasrin", "DECIDE savar 1 1 REJECT") == "REJECTED savar 1 2"
     expect send("savar", "HISTORY savar 1") == page("END", [
-      "1 2027-03-01 savar REGISTER ISSUED {first} {rina}",
-      "2 2027-03-02 nasrin REJECT REJECTED -",
+      "1 {today} savar REGISTER ISSUED {first} {rina}",
+      "2 {tomorrow} nasrin REJECT REJECTED -",
     ])
   })
 }
@@ -892,8 +902,6 @@ test "a correction that brings an issued form closer to a rejected one isn't hel
 
 // ## Finding a form by its number
 
-const third = "10000000034"
-
 test "FIND gives the form that was issued a number, whatever has happened to it since" {
   with_server(() => {
     expect send("nasrin", "FIND {first}") == "ERR no_such_number"
@@ -926,16 +934,16 @@ test "FIND gives the form that was issued a number, whatever has happened to it 
 
     // It's rejected. Finding it doesn't add to its office's count.
     other = "2026-12-01 teknaf m2 f2 1"
-    expect send("teknaf", "REGISTER teknaf 2 {other}") == "ISSUED teknaf 2 1 10000000042"
+    expect send("teknaf", "REGISTER teknaf 2 {other}") == "ISSUED teknaf 2 1 {fourth}"
     expect send("nasrin", "DECIDE teknaf 2 1 REJECT") == "REJECTED teknaf 2 2"
-    expect send("teknaf", "FIND 10000000042") == "REJECTED teknaf 2 2 {other}"
+    expect send("teknaf", "FIND {fourth}") == "REJECTED teknaf 2 2 {other}"
     expect send("teknaf", "CHANGES teknaf AFTER 2")
       == page("END", ["4 REJECTED teknaf 2 2 {other}"])
     expect send("teknaf", "CHANGES teknaf AFTER 5") == "ERR no_such_mark"
 
-    expect send("savar", "FIND 10000000061") == "ERR bad_number"
+    expect send("savar", "FIND {mistyped}") == "ERR bad_number"
     expect send("savar", "FIND 1000000001") == "ERR bad_number"
-    expect send("nasrin", "FIND 10000000050") == "ERR no_such_number"
+    expect send("nasrin", "FIND {fifth}") == "ERR no_such_number"
     expect send("savar", "FIND") == "ERR bad_request"
     expect send("savar", "FIND {first} 1") == "ERR bad_request"
   })
@@ -1103,7 +1111,7 @@ test "whatever fails, a reply stays true, and a form that's sent again has one n
 
     expect retries[0] == retries[1]
     numbers = [other, retries[0], retries[2]].map(reply => Text(reply.last_bytes(11)))
-    expect numbers.sorted() == [first, second, "10000000034"]
+    expect numbers.sorted() == [first, second, third]
   })
 }
 
