@@ -764,8 +764,7 @@ test "a long list comes in pages" {
 
 // ## What has changed
 
-// Savar and Teknaf catch up as their forms are filed, decided and corrected.
-fn with_changed_forms(scenario: fn()) {
+test "CHANGES lists a new form once, however often it's sent" {
   with_server(() => {
     expect send("savar", "CHANGES savar") == "LIST 0 END"
     expect send("savar", "REGISTER savar 9 {rina}") == "ISSUED savar 9 1 {first}"
@@ -774,12 +773,27 @@ fn with_changed_forms(scenario: fn()) {
     }
 
     expect send("teknaf", "CHANGES teknaf") == page("END", ["1 HELD teknaf 1 1 {rina}"])
-    expect send("nasrin", "DECIDE teknaf 1 1 SAME {first}") == "DUPLICATE teknaf 1 2 {first}"
+  })
+}
+
+test "a change adds only to the count of its own form's office" {
+  with_held_form(() => {
+    expect send("nasrin", "DECIDE teknaf 5 1 SAME {first}") == "DUPLICATE teknaf 5 2 {first}"
     expect send("teknaf", "CHANGES teknaf AFTER 1")
-      == page("END", ["2 DUPLICATE teknaf 1 2 {first} {rina}"])
+      == page("END", ["2 DUPLICATE teknaf 5 2 {first} {rina_by_father}"])
     expect send("savar", "CHANGES savar AFTER 1") == "LIST 0 END"
 
-    // A form that changes between pages comes again at the end.
+    // Teknaf's form is merged with the one that changes here.
+    expect send("savar", "CORRECT savar 17 1 {rina_amended}") == "HELD savar 17 2"
+    expect send("habib", "DECIDE savar 17 2 NEW") == "ISSUED savar 17 3 {first}"
+    expect send("teknaf", "CHANGES teknaf AFTER 2") == "LIST 0 END"
+    expect send("nasrin", "CHANGES dhaka") == "LIST 0 END"
+  })
+}
+
+test "a form that changes between pages comes again at the end, even after a power cut" {
+  with_server(() => {
+    expect send("savar", "REGISTER savar 9 {rina}") == "ISSUED savar 9 1 {first}"
     for form in 2..=7 { _ = send("savar", "REGISTER savar {form} {child(form)}") }
 
     expect send("savar", "CHANGES savar") == page("MORE", [
@@ -797,32 +811,30 @@ fn with_changed_forms(scenario: fn()) {
       "7 ISSUED savar 7 1 {seventh} {child(7)}",
       "8 REJECTED savar 2 2 {child(2)}",
     ])
-
-    // Retransmissions and refusals don't count.
-    expect send("savar", "CORRECT savar 9 1 2027-01-02 Savar M1 f1 1") == "HELD savar 9 2"
-    expect send("habib", "DECIDE savar 9 2 NEW") == "ISSUED savar 9 3 {first}"
-    expect send("savar", "REGISTER savar 9 {rina}") == "ISSUED savar 9 3 {first}"
-    expect send("savar", "CORRECT savar 9 1 {rina}") == "ERR stale"
-    scenario()
   })
 }
 
-test "a form is listed once, at its latest change, and only to its own office's count" {
-  with_changed_forms(() => {
-    expect send(each("savar", "nasrin"), "CHANGES savar AFTER 8")
-      == page("END", ["10 ISSUED savar 9 3 {first} 2027-01-02 savar m1 f1 1"])
-    expect send("teknaf", "CHANGES teknaf AFTER 2") == "LIST 0 END"
-    expect send("nasrin", "CHANGES dhaka") == "LIST 0 END"
+test "a form is listed once, at its latest change, and retransmissions and refusals don't count" {
+  with_server(() => {
+    expect send("savar", "REGISTER savar 9 {rina}") == "ISSUED savar 9 1 {first}"
+    power_loss()
+    start([])
+    expect send("savar", "CORRECT savar 9 1 2027-01-02 Savar M1 f1 1") == "ISSUED savar 9 2 {first}"
+    expect send("habib", "DECIDE savar 9 2 NEW") == "ISSUED savar 9 3 {first}"
+    expect send("savar", "REGISTER savar 9 {rina}") == "ISSUED savar 9 3 {first}"
+    expect send("savar", "CORRECT savar 9 1 {rina}") == "ERR stale"
+    expect send(each("savar", "nasrin"), "CHANGES savar AFTER 1")
+      == page("END", ["3 ISSUED savar 9 3 {first} 2027-01-02 savar m1 f1 1"])
   })
 }
 
 test "CHANGES reports a malformed part, then a denial, then a mark that's out of step" {
-  with_changed_forms(() => {
+  with_held_form(() => {
     expect send("teknaf", "CHANGES savar AFTER -1") == "ERR bad_mark"
     expect send("savar", "CHANGES savar AFTER -1") == "ERR bad_mark"
     expect send("savar", "CHANGES savar 3") == "ERR bad_request"
-    expect send("savar", "CHANGES savar AFTER 10") == "LIST 0 END"
-    for mark in ["11", "9".repeat(30)] {
+    expect send("savar", "CHANGES savar AFTER 1") == "LIST 0 END"
+    for mark in ["2", "9".repeat(30)] {
       expect send("teknaf", "CHANGES savar AFTER {mark}") == "ERR denied"
       expect send("savar", "CHANGES savar AFTER {mark}") == "ERR no_such_mark"
     }
@@ -832,27 +844,43 @@ test "CHANGES reports a malformed part, then a denial, then a mark that's out of
 // ## A form's past
 
 test "HISTORY shows each accepted change once, with its sender and how it left the form" {
-  with_changed_forms(() => {
-    expect send("savar", "HISTORY savar 9") == page("END", [
+  with_held_form(() => {
+    expect send("teknaf", "REGISTER teknaf 5 {rina_by_father}") == "HELD teknaf 5 1"
+    expect send("nasrin", "DECIDE teknaf 5 1 SAME {first}") == "DUPLICATE teknaf 5 2 {first}"
+    power_loss()
+    start([])
+    expect send("savar", "CORRECT savar 17 1 2027-01-02 Savar M1 f1 1") == "HELD savar 17 2"
+    expect send("habib", "DECIDE savar 17 2 NEW") == "ISSUED savar 17 3 {first}"
+    expect send("savar", "REGISTER savar 17 {rina}") == "ISSUED savar 17 3 {first}"
+    expect send("savar", "CORRECT savar 17 1 {rina}") == "ERR stale"
+
+    expect send("savar", "HISTORY savar 17") == page("END", [
       "1 {today} savar REGISTER ISSUED {first} {rina}",
       "2 {today} savar CORRECT HELD - 2027-01-02 savar m1 f1 1",
       "3 {today} habib NEW ISSUED {first}",
     ])
-    expect send("nasrin", "HISTORY teknaf 1") == page("END", [
-      "1 {today} teknaf REGISTER HELD - {rina}",
+    expect send("nasrin", "HISTORY teknaf 5") == page("END", [
+      "1 {today} teknaf REGISTER HELD - {rina_by_father}",
       "2 {today} nasrin SAME DUPLICATE {first}",
     ])
-    expect send("savar", "HISTORY savar 2 AFTER 1")
+  })
+}
+
+test "HISTORY starts after the given revision, however large that is" {
+  with_rejected_form(() => {
+    power_loss()
+    start([])
+    expect send("savar", "HISTORY savar 1 AFTER 1")
       == page("END", ["2 {today} nasrin REJECT REJECTED -"])
     for revision in ["2", "7", "9".repeat(30)] {
-      expect send("savar", "HISTORY savar 2 AFTER {revision}") == "LIST 0 END"
+      expect send("savar", "HISTORY savar 1 AFTER {revision}") == "LIST 0 END"
     }
   })
 }
 
 test "HISTORY reports a malformed part, then a denial, then a form that was never filed" {
-  with_changed_forms(() => {
-    expect send(each("savar", "teknaf"), "HISTORY savar 9 AFTER x") == "ERR bad_revision"
+  with_held_form(() => {
+    expect send(each("savar", "teknaf"), "HISTORY savar 17 AFTER x") == "ERR bad_revision"
     expect send("teknaf", "HISTORY savar 99") == "ERR denied"
     expect send("savar", "HISTORY savar 99") == "ERR no_such_form"
   })
@@ -902,48 +930,61 @@ test "a correction that brings an issued form closer to a rejected one isn't hel
 
 // ## Finding a form by its number
 
-test "FIND gives the form that was issued a number, whatever has happened to it since" {
+test "FIND gives the form that was issued a number, and says so if none was" {
   with_server(() => {
     expect send("nasrin", "FIND {first}") == "ERR no_such_number"
     expect send("savar", "REGISTER savar 9 {rina}") == "ISSUED savar 9 1 {first}"
     expect send("savar", "REGISTER savar 10 {rinas_twin}") == "ISSUED savar 10 1 {second}"
     expect send("savar", "FIND {first}") == "ISSUED savar 9 1 {first} {rina}"
     expect send("savar", "FIND {second}") == "ISSUED savar 10 1 {second} {rinas_twin}"
-
-    // Another form is merged with it.
-    expect send("teknaf", "REGISTER teknaf 1 {rina}") == "HELD teknaf 1 1"
     expect send("nasrin", "FIND {third}") == "ERR no_such_number"
-    expect send("nasrin", "DECIDE teknaf 1 1 SAME {first}") == "DUPLICATE teknaf 1 2 {first}"
-    expect send("nasrin", "FIND {first}") == "ISSUED savar 9 1 {first} {rina}"
+  })
+}
 
-    // It's merged with another.
+test "FIND isn't changed by a second report, whether that's held or merged" {
+  with_held_form(() => {
+    expect send("nasrin", "FIND {second}") == "ERR no_such_number"
+    expect send("nasrin", "DECIDE teknaf 5 1 SAME {first}") == "DUPLICATE teknaf 5 2 {first}"
+    expect send("nasrin", "FIND {first}") == "ISSUED savar 17 1 {first} {rina}"
+  })
+}
+
+test "FIND gives the number that replaced a merged form's own" {
+  with_server(() => {
     misdated = "2026-01-03 savar m1 f1 2"
-    expect send("savar", "REGISTER savar 11 {misdated}") == "ISSUED savar 11 1 {third}"
-    expect send("nasrin", "DECIDE savar 11 1 SAME {second}") == "DUPLICATE savar 11 2 {second}"
-    expect send("savar", "FIND {third}") == "DUPLICATE savar 11 2 {second} {misdated}"
-    expect send("savar", "FIND {second}") == "ISSUED savar 10 1 {second} {rinas_twin}"
+    expect send("savar", "REGISTER savar 10 {rinas_twin}") == "ISSUED savar 10 1 {first}"
+    expect send("savar", "REGISTER savar 11 {misdated}") == "ISSUED savar 11 1 {second}"
+    expect send("nasrin", "DECIDE savar 11 1 SAME {first}") == "DUPLICATE savar 11 2 {first}"
+    expect send("savar", "FIND {second}") == "DUPLICATE savar 11 2 {first} {misdated}"
+    expect send("savar", "FIND {first}") == "ISSUED savar 10 1 {first} {rinas_twin}"
+  })
+}
 
-    // It's held, and then issued again.
+test "FIND follows a form that's held and then issued again, even after a power cut" {
+  with_held_form(() => {
     corrected = "2027-01-02 savar m1 f1 1"
-    expect send("savar", "CORRECT savar 9 1 {corrected}") == "HELD savar 9 2"
-    expect send("savar", "FIND {first}") == "HELD savar 9 2 {corrected}"
-    expect send("nasrin", "DECIDE savar 9 2 NEW") == "ISSUED savar 9 3 {first}"
+    expect send("nasrin", "DECIDE teknaf 5 1 SAME {first}") == "DUPLICATE teknaf 5 2 {first}"
+    expect send("savar", "CORRECT savar 17 1 {corrected}") == "HELD savar 17 2"
+    expect send("savar", "FIND {first}") == "HELD savar 17 2 {corrected}"
+    expect send("nasrin", "DECIDE savar 17 2 NEW") == "ISSUED savar 17 3 {first}"
     power_loss()
     start([])
-    expect send("habib", "FIND {first}") == "ISSUED savar 9 3 {first} {corrected}"
+    expect send("habib", "FIND {first}") == "ISSUED savar 17 3 {first} {corrected}"
+  })
+}
 
-    // It's rejected. Finding it doesn't add to its office's count.
-    other = "2026-12-01 teknaf m2 f2 1"
-    expect send("teknaf", "REGISTER teknaf 2 {other}") == "ISSUED teknaf 2 1 {fourth}"
-    expect send("nasrin", "DECIDE teknaf 2 1 REJECT") == "REJECTED teknaf 2 2"
-    expect send("teknaf", "FIND {fourth}") == "REJECTED teknaf 2 2 {other}"
-    expect send("teknaf", "CHANGES teknaf AFTER 2")
-      == page("END", ["4 REJECTED teknaf 2 2 {other}"])
-    expect send("teknaf", "CHANGES teknaf AFTER 5") == "ERR no_such_mark"
+test "FIND gives a rejected form, and doesn't add to its office's count" {
+  with_rejected_form(() => {
+    expect send("savar", "FIND {first}") == "REJECTED savar 1 2 {rina}"
+    expect send("savar", "CHANGES savar") == page("END", ["2 REJECTED savar 1 2 {rina}"])
+    expect send("savar", "CHANGES savar AFTER 3") == "ERR no_such_mark"
+  })
+}
 
+test "FIND takes one whole number with the right check digit" {
+  with_held_form(() => {
     expect send("savar", "FIND {mistyped}") == "ERR bad_number"
-    expect send("savar", "FIND 1000000001") == "ERR bad_number"
-    expect send("nasrin", "FIND {fifth}") == "ERR no_such_number"
+    expect send("savar", "FIND {first.first_bytes(10)}") == "ERR bad_number"
     expect send("savar", "FIND") == "ERR bad_request"
     expect send("savar", "FIND {first} 1") == "ERR bad_request"
   })
