@@ -221,6 +221,6 @@ These hold once the token's owner has been found.
 - **QUEUE and MATCHES:** that a registrar may ask for them, and all that QUEUE lists. For MATCHES, lists that are longer than a page, merged forms that no longer resemble their original, the order, and that it lists no other form.
 - **Speed:** that FIND and every page are quick among many forms or revisions. So is refusing a NEW among many held copies, and correcting a date or a place, even if thousands of copies of the form were rejected. A correction that changes a parent may visit each of those, and any correction visits each form that's merged with its own. Other requests wait meanwhile.
 - **Faults:** that replies stay true, and a number leads to the same form, through restarts, crashes, power cuts, a bad disk and requests that arrive together. These are simulated, and test/run.py kills the built server amid lost and repeated datagrams.
-- **Older data:** that its forms keep their standings, its requests are still answered, its rejections count and FIND finds its numbers (test/old_data.py). That a correction is compared with the details that its form had on upgrading. Also which marks and history its forms get, even if that first start crashes. It's proved only that giving the marks changes nothing else.
+- **Older data:** that its forms keep their standings, its requests are still answered, its rejections count and FIND finds its numbers (test/oldest_data.py). That a correction is compared with the details that its form had on upgrading. Also which marks and history its forms get, even if that first start crashes. It's proved only that giving the marks changes nothing else.
 - **Lost data:** that `DATA_THERE=1` stops a desk whose data is missing. test/lost_data.py also removes or empties each of its files in turn. Nothing notices an old copy of the data, or a journal that loses its end between a crash and the next start. Either one makes the desk issue numbers a second time.
 - **The whole server,** against a slow model. Random requests from offices, registrars and a stranger are sent as datagrams, across a power cut, and every reply has to be the model's. Another test has an office pry at registers that differ only in what it may not learn.

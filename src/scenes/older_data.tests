@@ -1,21 +1,22 @@
-// Starting on data that earlier builds saved.
+// Starting on data that earlier builds saved. The samples in test/older_data/ are numbered from the
+// oldest, which test/oldest_data.py opens.
 import server/scenarios { checkpoint, power_loss, send_sigterm, set_disk_fault, start }
 import ./helpers { first, karim, page, parul, rina, second, send, third, today, with_server }
 
 with scenarios
 
-// ## Data from before there were marks
-
-// The build of commit 66e06f6 saved this. Savar filed Rina's birth as form 10, and then as form 2,
-// which Nasrin rejected. Teknaf filed it as form 5, Nasrin merged that, and Teknaf corrected it.
-const unmarked_data = embed "../../test/unmarked_data/"
-
 fn start_on_old_data() {
   start(["DATA_THERE=1", "--listen", "127.0.0.1:8090", "--data", "."])
 }
 
+// ## Data from before there were marks
+
+// The build of commit 66e06f6 saved this. Savar filed Rina's birth as form 10, and then as form 2,
+// which Nasrin rejected. Teknaf filed it as form 5, Nasrin merged that, and Teknaf corrected it.
+const before_marks = embed "../../test/older_data/2_before_marks/"
+
 test "older forms get their marks once, in order of form number, whatever fails meanwhile" {
-  with_server(files: unmarked_data, () => {
+  with_server(files: before_marks, () => {
     send_sigterm()
     simulate(() => start_on_old_data())
 
@@ -45,7 +46,7 @@ test "older forms get their marks once, in order of form number, whatever fails 
 }
 
 test "a desk whose forms have their marks starts even if its disk is full" {
-  with_server(files: unmarked_data, () => {
+  with_server(files: before_marks, () => {
     start_on_old_data()
     send_sigterm()
     set_disk_fault(:full)
@@ -56,7 +57,7 @@ test "a desk whose forms have their marks starts even if its disk is full" {
 }
 
 test "a desk that can't save older forms' marks answers nobody until it can" {
-  with_server(files: unmarked_data, () => {
+  with_server(files: before_marks, () => {
     send_sigterm()
     since = checkpoint()
     set_disk_fault(:full)
@@ -69,13 +70,13 @@ test "a desk that can't save older forms' marks answers nobody until it can" {
   })
 }
 
-// ## Data from before corrections and decisions were checked as they are now
+// ## Data from before a form kept the birth that its number was granted for
 
 // The build of commit 68aded7 saved this, having accepted the requests below in this order. Each is
 // given with its sender, and with the standing that its form had in the end.
-const unchecked_data = embed "../../test/unchecked_data/"
+const before_granted_births = embed "../../test/older_data/3_before_granted_births/"
 
-const unchecked_requests: List<(Text, Text, Text)> = [
+const older_requests: List<(Text, Text, Text)> = [
   ("savar", "REGISTER savar 1 {rina}", "ISSUED savar 1 2 {first}"),
   ("savar", "CORRECT savar 1 1 {rina}", "ISSUED savar 1 2 {first}"),
   ("teknaf", "REGISTER teknaf 1 {rina}", "ISSUED teknaf 1 2 {second}"),
@@ -89,11 +90,9 @@ const unchecked_requests: List<(Text, Text, Text)> = [
 ]
 
 test "older requests that would now be held or refused are still answered, and their forms stand" {
-  with_server(files: unchecked_data, () => {
+  with_server(files: before_granted_births, () => {
     start_on_old_data()
-    for (caller, request, standing) in unchecked_requests {
-      expect send(caller, request) == standing
-    }
+    for (caller, request, standing) in older_requests { expect send(caller, request) == standing }
 
     expect send("nasrin", "QUEUE") == "LIST 0 END"
     expect send("nasrin", "DECIDE {each("savar", "teknaf")} 1 2 NEW") == "ERR already_issued"
@@ -101,7 +100,7 @@ test "older requests that would now be held or refused are still answered, and t
 }
 
 test "an older form's number counts as granted for the details that it has on upgrading" {
-  with_server(files: unchecked_data, () => {
+  with_server(files: before_granted_births, () => {
     start_on_old_data()
     expect send("savar", "CORRECT savar 2 2 2020-05-06 teknaf m9 f9 1")
       == "ISSUED savar 2 3 {third}"

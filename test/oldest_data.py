@@ -38,7 +38,7 @@ def expect(caller, request, expected):
     assert reply == f"t {expected}\n", f"{request} got {reply}"
 
 
-with tarfile.open(Path(__file__).with_name("old_data.tar.xz")) as archive:
+with tarfile.open(Path(__file__).parent / "older_data/1_before_rejections_counted.tar.xz") as archive:
     archive.extractall()
 
 server = subprocess.Popen(
