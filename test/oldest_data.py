@@ -1,15 +1,11 @@
 #!/usr/bin/env python3
-"""Opens data that was saved by the build of commit f0fcc5b, which had accepted the requests below.
-
-The test runner sets PROGRAM and PORT.
-"""
-import os
-import socket
-import subprocess
+"""Opens data that was saved by the build of commit f0fcc5b, which had accepted the requests below."""
 import tarfile
 from pathlib import Path
 
-PORT = int(os.environ["PORT"])
+from harness import Desk, expect
+
+SAMPLE = Path(__file__).parent / "older_data/1_before_rejections_counted.tar.xz"
 RINA = "2027-01-03 savar m1 f1 1"
 KARIM = "2026-11-20 teknaf m2 f2 1"
 
@@ -25,35 +21,10 @@ ACCEPTED = [
     ("teknaf", "CORRECT teknaf 3 1 1026-05-01 teknaf m3 f3 1", "ISSUED teknaf 3 2 10000000050"),
 ]
 
-
-def token(name):
-    return f"{name}-0123456789abcdef"
-
-
-def expect(caller, request, expected):
-    with socket.socket(socket.AF_INET, socket.SOCK_DGRAM) as link:
-        link.settimeout(30)
-        link.sendto(f"t {token(caller)} {request}".encode(), ("127.0.0.1", PORT))
-        reply = link.recv(1200).decode()
-    assert reply == f"t {expected}\n", f"{request} got {reply}"
-
-
-with tarfile.open(Path(__file__).parent / "older_data/1_before_rejections_counted.tar.xz") as archive:
+with tarfile.open(SAMPLE) as archive:
     archive.extractall()
 
-server = subprocess.Popen(
-    [os.environ["PROGRAM"], "--listen", f"127.0.0.1:{PORT}", "--data", "data"],
-    env={
-        **os.environ,
-        "OFFICES": f"savar:{token('savar')},teknaf:{token('teknaf')}",
-        "REGISTRARS": f"nasrin:{token('nasrin')}",
-        "DATA_THERE": "1",
-    },
-    stdout=subprocess.PIPE,
-)
-try:
-    assert server.stdout.readline().startswith(b"listening"), "the server didn't start"
-
+with Desk("data", data_there=True):
     # Neither opening the data nor sending a request again changes a form's standing.
     for caller, request, standing in ACCEPTED:
         expect(caller, request, standing)
@@ -92,8 +63,3 @@ try:
     # Its rejections count.
     expect("savar", f"REGISTER savar 3 {RINA}", "HELD savar 3 1")
     expect("nasrin", "MATCHES teknaf 2", f"LIST 1 END\nREJECTED teknaf 1 2 {KARIM}")
-
-    server.terminate()
-    assert server.wait(30) == 0, "the server didn't stop cleanly"
-finally:
-    server.kill()
