@@ -21,20 +21,23 @@ pub type Standing =
 
 // `serial` is the form's own number. It keeps that whatever its standing, so no other can get it.
 // `mark` is its office's count at its latest change, or 0 if it was saved before there were marks.
-// `uncorrected` keeps its `baseline` once a correction has replaced those details.
+// `granted_birth_if_corrected` is none until a correction replaces its `granted_birth()`.
 pub data Form {
   birth: Birth,
   standing: Standing,
   serial: Serial?,
   revision: Revision,
   mark: Mark = 0,
-  uncorrected: Birth? = none,
+  granted_birth_if_corrected: Birth? = none,
 } where standing is not :issued or serial is not none
 
-// Returns the details that the form had when it was last decided NEW, or else when it was filed. So
-// if it's issued, that's the birth that its number was granted for. A form in older data starts
-// from the details that it was saved with.
-pub fn Form.baseline(self) -> Birth { @uncorrected else @birth }
+// Saved data has the field under its first name.
+pub Form is store.Row { granted_birth_if_corrected as "uncorrected" }
+
+// Returns the birth that the form's number was granted for, if it has one. That's the details that
+// it had when it was last decided NEW, or else when it was filed. A form in older data starts from
+// the details that it was saved with.
+pub fn Form.granted_birth(self) -> Birth { @granted_birth_if_corrected else @birth }
 
 // Returns the number that the form's office is given.
 pub fn Form.number(self) -> Serial? { @standing.number(@serial) }

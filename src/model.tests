@@ -38,7 +38,7 @@ fn Details.birth(self) -> Birth {
 type Row {
   id: FormId,
   birth: Birth,
-  granted_for: Birth,  // its details when it was last decided NEW, or else when it was filed
+  granted_birth: Birth,  // its details when it was last decided NEW, or else when it was filed
   standing: Standing = :held,
   serial: Serial? = none,
 }
@@ -106,7 +106,7 @@ fn Model.outcome(self, change: Change) -> Row fails Refusal {
 
   is_filing = change.action is :register(_)
   var row = if change.action is :register(birth) {
-    Row { id: change.id, birth, granted_for: birth }
+    Row { id: change.id, birth, granted_birth: birth }
   } else {
     @row(change.id)
   }
@@ -126,13 +126,13 @@ fn Model.outcome(self, change: Change) -> Row fails Refusal {
       resembled = @suspects(row)
       row.birth = birth
       is_clear = @suspects(row).all(other => other.standing == :rejected and resembled.has(other))
-      is_own = may_be_one_birth(row.granted_for, birth)
+      is_own = may_be_one_birth(row.granted_birth, birth)
       if row.standing == :issued and merges_stand and is_clear and is_own { :issued } else { :held }
     }
     :decide(_, :new) => {
       rivals = @rows.filter(other => other.id != row.id and other.standing == :issued)
       if rivals.any(other => is_one_mothers_child(row.birth, other.birth)) { fail :already_issued }
-      row.granted_for = row.birth
+      row.granted_birth = row.birth
       :issued
     }
     :decide(_, :reject) => if has_duplicates { fail :has_duplicates } else { :rejected }
@@ -280,7 +280,7 @@ test "a registrar is shown why a form lost its number, and all who'd share it" (
     if was_issued and form.standing == :held {
       // The reason is another form, or else the details that HISTORY gives for an earlier revision.
       expect not register.matches(change.id, none, 99).is_empty()
-        or not may_be_one_birth(model.row(change.id).granted_for, form.birth)
+        or not may_be_one_birth(model.row(change.id).granted_birth, form.birth)
     }
 
     for (id, own) in register.forms.all().to_list() {
@@ -296,17 +296,19 @@ test "a registrar is shown why a form lost its number, and all who'd share it" (
 test "an issued form always resembles the birth that its number was granted for" (
   steps: [Step; 40],
 ) {
-  var register = State.new(), model = Model {}, granted_for = Map<FormId, Birth>()
+  var register = State.new(), model = Model {}, granted_birth = Map<FormId, Birth>()
   for step in steps {
     change = model.change_for(step) else continue
     _ = model.apply(change)
     form = register.apply(change, today) catch _ { continue }
     is_latest = form.revision == change.revision + 1
     if is_latest and change.action is :register(_) | :decide(_, :new) {
-      granted_for[change.id] = form.birth
+      granted_birth[change.id] = form.birth
     }
 
-    if form.standing == :issued { expect may_be_one_birth(granted_for[change.id], form.birth) }
+    if form.standing == :issued {
+      expect may_be_one_birth(granted_birth[change.id], form.birth)
+    }
   }
 }
 

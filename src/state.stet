@@ -111,7 +111,7 @@ pub State is saved_state.Stored {
         after.has_whole_history()
       }
 
-      proved require if before.has_true_certificates() { after.has_true_certificates() }
+      proved require if before.resembles_granted_births() { after.resembles_granted_births() }
     }
   }
 }
@@ -165,17 +165,17 @@ spec fn State.has_whole_history(self) -> Bool {
 }
 
 // Each issued form resembles the birth that its number was last granted for.
-spec fn State.has_true_certificates(self) -> Bool {
+spec fn State.resembles_granted_births(self) -> Bool {
   every id: FormId {
     if @forms.row(id) is some(form) and form.standing is :issued {
-      resembles(form.baseline(), form.birth)
+      resembles(form.granted_birth(), form.birth)
     }
   }
 }
 
 pub proof fn new_state_is_valid() {
   claim State {}.is_valid() and State {}.has_sound_marks() and State {}.has_whole_history()
-  claim State {}.has_true_certificates()
+  claim State {}.resembles_granted_births()
 }
 
 // Two forms have one number only if they have one birth order, and a registrar merged one of them.
@@ -406,7 +406,7 @@ pub fn State.apply(edit self, change: Change, today: time.Date, quota: Int = off
       and result.serial == form.serial
       and if form.standing is not :issued
           or (old self).has_lookalike(change.id, birth, form)
-          or not resembles(form.baseline(), birth)
+          or not resembles(form.granted_birth(), birth)
           or ((old self).is_merged_into(form) and casts_doubt_on_merges(form.birth, birth)) {
             result.standing is :held
           } else {
@@ -492,13 +492,13 @@ pub fn State.apply(edit self, change: Change, today: time.Date, quota: Int = off
   // corrections follow, it resembles that birth for as long as it's issued.
   claim if succeeds and is_new {
     if change.action is :register(_) | :decide(_, :new) {
-      result.baseline() == result.birth
+      result.granted_birth() == result.birth
     } else {
-      was is some(form) and result.baseline() == form.baseline()
+      was is some(form) and result.granted_birth() == form.granted_birth()
     }
   }
 
-  claim if (old self).has_true_certificates() { @has_true_certificates() }
+  claim if (old self).resembles_granted_births() { @resembles_granted_births() }
 
   // A number that leads to a form goes on leading to it.
   claim every id: FormId, serial: Serial {
@@ -556,10 +556,10 @@ fn State.correct(self, id: FormId, form: Form, birth: Birth) -> Form fails Refus
   if has_duplicates and birth.order != form.birth.order { fail :has_duplicates }
   if form.standing is :rejected { fail :form_rejected }
   if birth == form.birth { fail :no_change }
-  corrected = Form { ..form, birth, uncorrected: form.baseline() }
+  corrected = Form { ..form, birth, granted_birth_if_corrected: form.granted_birth() }
 
   // Comparing with the latest details would let small corrections add up to another child.
-  if not resembles(form.baseline(), birth) { return Form { ..corrected, standing: :held } }
+  if not resembles(form.granted_birth(), birth) { return Form { ..corrected, standing: :held } }
 
   // If it may now describe another child, its duplicates have been merged with that child.
   doubts_merge = has_duplicates and not is_same_child(form.birth, birth)
@@ -578,7 +578,7 @@ fn State.decide(
   original_revision: Revision,
 ) -> Form fails Refusal {
   match decision {
-    :new => @issue(id, Form { ..form, uncorrected: none })
+    :new => @issue(id, Form { ..form, granted_birth_if_corrected: none })
     :same(serial) => {
       owner = @owner(serial)
       original = @form(owner)
