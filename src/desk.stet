@@ -84,7 +84,7 @@ spec fn may_send(caller: Caller, request: Request) -> Bool {
       :find(_) => true
       else => false
     }
-    :registrar(_) => request is :decide(_, _, _, _)
+    :registrar(_) => request is :decide(_, _, _)
       | :show(_)
       | :find(_)
       | :queue(_)
@@ -107,11 +107,10 @@ spec fn change_for(caller: Caller, request: Request) -> Change? {
   match request {
     :register(id, birth) => Change { id, revision: 0, action: :register(birth) }
     :correct(id, revision, birth) => Change { id, revision, action: :correct(birth) }
-    :decide(id, revision, decision, original_revision) => Change {
+    :decide(id, revision, decision) => Change {
       id,
       revision,
       action: :decide(caller.code(), decision),
-      original_revision,
     }
     :show(_) | :find(_) | :queue(_) | :matches(_, _) | :changes(_, _) | :history(_, _) => none
   }
@@ -125,7 +124,7 @@ fn is_allowed(caller: Caller, request: Request) -> Bool {
     :show(id) | :history(id, _) => caller == :office(id.0) or caller is :registrar(_)
     :changes(office, _) => caller == :office(office) or caller is :registrar(_)
     :find(_) => true  // Whose form it is can't be known until it has been found.
-    :decide(_, _, _, _) | :queue(_) | :matches(_, _) => caller is :registrar(_)
+    :decide(_, _, _) | :queue(_) | :matches(_, _) => caller is :registrar(_)
   }
 }
 
@@ -252,8 +251,8 @@ fn run(caller: Caller, request: Request) -> Text {
   match request {
     :register(id, birth) => save(Change { id, revision: 0, action: :register(birth) })
     :correct(id, revision, birth) => save(Change { id, revision, action: :correct(birth) })
-    :decide(id, revision, decision, original_revision) =>
-      save(Change { id, revision, action: :decide(caller.code(), decision), original_revision })
+    :decide(id, revision, decision) =>
+      save(Change { id, revision, action: :decide(caller.code(), decision) })
     :show(id) => protocol.describe_in_full(id, database.state().form(id))
     :find(serial) => {
       state = database.state()

@@ -136,11 +136,11 @@ fn Model.outcome(self, change: Change) -> Row fails Refusal {
       :issued
     }
     :decide(_, :reject) => if has_duplicates { fail :has_duplicates } else { :rejected }
-    :decide(_, :same(serial)) => {
+    :decide(_, :same(serial, original_revision)) => {
       original = @rows.first_where(
         other => other.serial == serial and other.id != row.id and other.standing == :issued
       ) else fail :no_such_number
-      if @revision(original.id) != change.original_revision { fail :stale }
+      if @revision(original.id) != original_revision { fail :stale }
       if original.birth.order != row.birth.order { fail :other_order }
       if has_duplicates { fail :has_duplicates }
       is_same_event =
@@ -203,9 +203,9 @@ fn Model.change_for(self, step: Step) -> Change? {
     :new(at) => @change_to(at, :decide("nasrin", :new))
     :same(at, nth, lag) => {
       serial: Serial = 1_000_000_001 + nth
-      change = @change_to(at, :decide("nasrin", :same(serial)))
-      original = @rows.first_where(row => row.serial == serial) else return change
-      Change { ..change, original_revision: @revision(original.id) - lag / 3 }
+      original = @rows.first_where(row => row.serial == serial)
+      seen = if original is some(row) { @revision(row.id) - lag / 3 } else { 1 }
+      @change_to(at, :decide("nasrin", :same(serial, seen)))
     }
     :reject(at) => @change_to(at, :decide("nasrin", :reject))
     :resend(at) => @accepted[Int(at) % @accepted.size]
@@ -405,8 +405,8 @@ fn Model.send(edit self, take change: Change, sender: Sender) -> Exchange {
     :register(birth) => "REGISTER {form} {details_text(birth)}"
     :correct(birth) => "CORRECT {form} {change.revision} {details_text(birth)}"
     :decide(_, :new) => "DECIDE {form} {change.revision} NEW"
-    :decide(_, :same(serial)) => {
-      seen = if change.original_revision == 1 { "" } else { " {change.original_revision}" }
+    :decide(_, :same(serial, original_revision)) => {
+      seen = if original_revision == 1 { "" } else { " {original_revision}" }
       "DECIDE {form} {change.revision} SAME {number.format(serial)}{seen}"
     }
     :decide(_, :reject) => "DECIDE {form} {change.revision} REJECT"
@@ -517,7 +517,7 @@ fn history_text(change: Change, left: Row) -> Text {
     :register(_) => "REGISTER"
     :correct(_) => "CORRECT"
     :decide(_, :new) => "NEW"
-    :decide(_, :same(_)) => "SAME"
+    :decide(_, :same(_, _)) => "SAME"
     :decide(_, :reject) => "REJECT"
   }
 

@@ -23,7 +23,7 @@ pub data Envelope { tag: Str, token: Str, words: List<Str> }
 pub type Request =
   | register(FormId, Birth)
   | correct(FormId, Revision, Birth)
-  | decide(FormId, Revision, Decision, original_revision: Revision)
+  | decide(FormId, Revision, Decision)
   | show(FormId)
   | find(Serial)
   | queue(after: FormId?)
@@ -72,12 +72,8 @@ pub fn parse(words: [Str]) -> Request fails Malformed {
     ["REGISTER", office, form, ..] => :register(parse_id(office, form), parse_birth(words[3..]))
     ["CORRECT", office, form, revision, ..] =>
       :correct(parse_id(office, form), parse_revision(revision), parse_birth(words[4..]))
-    ["DECIDE", office, form, revision, ..] => {
-      id = parse_id(office, form)
-      decided_revision = parse_revision(revision)
-      (decision, original_revision) = parse_decision(words[4..])
-      :decide(id, decided_revision, decision, original_revision)
-    }
+    ["DECIDE", office, form, revision, ..] =>
+      :decide(parse_id(office, form), parse_revision(revision), parse_decision(words[4..]))
     ["SHOW", office, form] => :show(parse_id(office, form))
     ["FIND", digits] => :find(parse_number(digits))
     ["QUEUE", ..] => :queue(parse_cursor(words[1..]))
@@ -118,13 +114,12 @@ fn parse_revision(word: Str) -> Revision fails Malformed {
   Revision(word.parse_digits(10) else fail :bad_revision)
 }
 
-// Also returns the revision of the form that a merge is with, which is 1 unless it's given.
-fn parse_decision(words: [Str]) -> (Decision, Revision) fails Malformed {
+fn parse_decision(words: [Str]) -> Decision fails Malformed {
   match words {
-    ["NEW"] => (:new, 1)
-    ["SAME", digits] => (:same(parse_number(digits)), 1)
-    ["SAME", digits, revision] => (:same(parse_number(digits)), parse_revision(revision))
-    ["REJECT"] => (:reject, 1)
+    ["NEW"] => :new
+    ["SAME", digits] => :same(parse_number(digits), 1)  // the original as it was first filed
+    ["SAME", digits, revision] => :same(parse_number(digits), parse_revision(revision))
+    ["REJECT"] => :reject
     else => fail :bad_request
   }
 }

@@ -21,16 +21,11 @@ pub spec fn asks_for(words: [Str], request: Request) -> Bool {
       and names_form(words[1], words[2], id)
       and words[3].parse_digits(10) == revision
       and gives_details(words[4..], birth)
-    :decide(id, revision, decision, original_revision) => words.size >= 5
+    :decide(id, revision, decision) => words.size >= 5
       and words[0] == "DECIDE"
       and names_form(words[1], words[2], id)
       and words[3].parse_digits(10) == revision
       and gives_decision(words[4..], decision)
-      and if words.size == 7 {
-        words[6].parse_digits(10) == original_revision
-      } else {
-        original_revision == 1
-      }
     :show(id) => words.size == 3 and words[0] == "SHOW" and names_form(words[1], words[2], id)
     :find(serial) =>
       words.size == 2 and words[0] == "FIND" and number.spells(words[1].bytes, serial)
@@ -71,8 +66,14 @@ spec fn names_parent(word: Str, parent: Parent?) -> Bool {
 spec fn gives_decision(words: [Str], decision: Decision) -> Bool {
   match decision {
     :new => words.size == 1 and words[0] == "NEW"
-    :same(serial) =>
-      2 <= words.size <= 3 and words[0] == "SAME" and number.spells(words[1].bytes, serial)
+    :same(serial, original_revision) => 2 <= words.size <= 3
+      and words[0] == "SAME"
+      and number.spells(words[1].bytes, serial)
+      and if words.size == 3 {
+        words[2].parse_digits(10) == original_revision
+      } else {
+        original_revision == 1
+      }
     :reject => words.size == 1 and words[0] == "REJECT"
   }
 }

@@ -15,30 +15,45 @@ const office_quota = 200_000
 // An earlier date is a slip. Older data may have one, so a Birth can still hold it.
 const earliest_birth_date = time.Date { year: 1900, month: 1, day: 1 }
 
+// `original_revision` is the revision at which the registrar saw the form that has the number.
 pub type Decision =
-  | new           // It's a birth of its own.
-  | same(Serial)  // It's another report of the birth that has this number.
-  | reject        // It shouldn't be registered.
+  | new                                        // It's a birth of its own.
+  | same(Serial, original_revision: Revision)  // It's another report of this number's birth.
+  | reject                                     // It shouldn't be registered.
 
 pub type Action = register(Birth) | correct(Birth) | decide(registrar: Code, decision: Decision)
 
 // A request to take a form from `revision` to the next one. A new form starts from 0.
-pub data Change {
-  id: FormId,
-  revision: Revision,
-  action: Action,
-  original_revision: Revision = 1,  // for a merge, what the registrar saw of the number's form
+pub data Change { id: FormId, revision: Revision, action: Action }
+
+// An action as the history keeps it. That leaves out a merge's `original_revision`, so once a merge
+// has been made, a copy that gives another is still a retransmission.
+pub type SavedAction =
+  | register(Birth)
+  | correct(Birth)
+  | decide(registrar: Code, decision: SavedDecision)
+
+pub type SavedDecision = new | same(Serial) | reject
+
+fn Action.saved(self) -> SavedAction {
+  match self {
+    :register(birth) => :register(birth)
+    :correct(birth) => :correct(birth)
+    :decide(registrar, :new) => :decide(registrar, :new)
+    :decide(registrar, :same(serial, _)) => :decide(registrar, :same(serial))
+    :decide(registrar, :reject) => :decide(registrar, :reject)
+  }
 }
 
 // A line of a form's history: an action, the day that it was accepted, and the standing that it
 // left. An issued form's number needn't be here, since it never gets another.
-pub data Entry { action: Action, day: time.Date?, standing: Standing? }
+pub data Entry { action: SavedAction, day: time.Date?, standing: Standing? }
 
 pub Entry is store.Row {
   version = 2
 
   // Older data has just the action, which tells the standing only if it's a decision.
-  fn upgrade(take old: Action) -> Entry {
+  fn upgrade(take old: SavedAction) -> Entry {
     standing: Standing? = match old {
       :register(_) | :correct(_) => none
       :decide(_, :new) => :issued
@@ -316,14 +331,14 @@ pub fn State.apply(edit self, change: Change, today: time.Date, quota: Int = off
     fails Refusal {
   spec key = (change.id.0, change.id.1, change.revision)
   spec was = (old @forms).row(change.id)
-  spec is_new = (old @history).row(key)?.action != change.action
+  spec is_new = (old @history).row(key)?.action != change.remembered_as()
 
   // A request that's accepted is remembered, and sending it again changes nothing.
   claim if succeeds {
-    @history.row(key)?.action == change.action and @forms.row(change.id) == result
+    @history.row(key)?.action == change.remembered_as() and @forms.row(change.id) == result
   }
 
-  claim if (old @history).row(key)?.action == change.action {
+  claim if (old @history).row(key)?.action == change.remembered_as() {
     identical(self, old self) and succeeds == (was is not none)
   }
 
@@ -347,7 +362,7 @@ pub fn State.apply(edit self, change: Change, today: time.Date, quota: Int = off
   claim if succeeds and is_new {
     (old @history).row(key) is none
       and @history.row(key)
-        == Entry { action: change.action, day: today, standing: result.standing }
+        == Entry { action: change.remembered_as(), day: today, standing: result.standing }
   }
 
   // Each accepted change adds one to its own office's count, which becomes the form's mark. So a
@@ -419,7 +434,7 @@ pub fn State.apply(edit self, change: Change, today: time.Date, quota: Int = off
     was?.birth == result.birth and match decision {
       :new => result.standing is :issued
         and result.number() == (was?.serial else (old self).next_serial())
-      :same(serial) => result.standing is :duplicate(_) and result.number() == serial
+      :same(serial, _) => result.standing is :duplicate(_) and result.number() == serial
       :reject => result.standing is :rejected and result.number() is none
     }
   }
@@ -428,7 +443,7 @@ pub fn State.apply(edit self, change: Change, today: time.Date, quota: Int = off
   claim if succeeds and is_new and (old self).is_valid() and result.standing is :duplicate(given) {
     every other: FormId {
       if @forms.row(other) is some(form) and form.serial == given {
-        form.revision == change.original_revision
+        change.action is :decide(_, :same(_, seen)) and form.revision == seen
       }
     }
   }
@@ -511,8 +526,9 @@ pub fn State.apply(edit self, change: Change, today: time.Date, quota: Int = off
     @has_whole_history()
   }
 
-  Change { id, revision, action, original_revision } = change
-  if @history.get((id.0, id.1, revision))?.action == action { return @form(id) }
+  Change { id, revision, action } = change
+  saved = action.saved()
+  if @history.get((id.0, id.1, revision))?.action == saved { return @form(id) }
 
   // These come second, so that a retransmission is answered even if it would now be refused.
   if action is :register(birth) | :correct(birth) {
@@ -524,7 +540,7 @@ pub fn State.apply(edit self, change: Change, today: time.Date, quota: Int = off
   var form = match action {
     :register(birth) => @register(id, birth)
     :correct(birth) => @correct(id, @form_at(id, revision), birth)
-    :decide(_, decision) => @decide(id, @form_at(id, revision), decision, original_revision)
+    :decide(_, decision) => @decide(id, @form_at(id, revision), decision)
   }
 
   form.revision = revision + 1
@@ -532,7 +548,12 @@ pub fn State.apply(edit self, change: Change, today: time.Date, quota: Int = off
 
   // So the insert can't panic, which would refuse the request without breaking a claim.
   prove if (old self).is_valid() { @history.row(key) is none }
-  @history.insert((id.0, id.1, revision), Entry { action, day: today, standing: form.standing })
+  @history.insert((id.0, id.1, revision), Entry {
+    action: saved,
+    day: today,
+    standing: form.standing,
+  })
+
   @forms.put(id, form)
   form
 }
@@ -570,16 +591,10 @@ fn State.correct(self, id: FormId, form: Form, birth: Birth) -> Form fails Refus
   corrected
 }
 
-fn State.decide(
-  edit self,
-  id: FormId,
-  form: Form,
-  decision: Decision,
-  original_revision: Revision,
-) -> Form fails Refusal {
+fn State.decide(edit self, id: FormId, form: Form, decision: Decision) -> Form fails Refusal {
   match decision {
     :new => @issue(id, Form { ..form, granted_birth_if_corrected: none })
-    :same(serial) => {
+    :same(serial, original_revision) => {
       owner = @owner(serial)
       original = @form(owner)
       if owner == id or original.standing is not :issued { fail :no_such_number }

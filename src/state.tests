@@ -54,7 +54,7 @@ test "an office that's full is still told of decisions, and of no other office's
   expect rejected.mark == 2 and state.changes("savar", each(0, 1), 9) == [(decision.id, rejected)]
   expect state.changes("savar", 3, 9) fails :no_such_mark
   expect state.past(decision.id, 1, 9)
-    == [(2, Entry { action: decision.action, day: today, standing: :rejected })]
+    == [(2, Entry { action: :decide("nasrin", :reject), day: today, standing: :rejected })]
 }
 
 test "an office that's full can still find its forms" {
@@ -90,7 +90,7 @@ test "older forms get the same marks however the work is split up, and nothing e
 }
 
 test "an older NEW is known to have left its form issued" {
-  action = Action.decide("nasrin", :new)
+  action = SavedAction.decide("nasrin", :new)
   expect Entry.upgrade(action) == Entry { action, day: none, standing: :issued }
 }
 

@@ -64,6 +64,20 @@ pub spec fn State.next_serial(self) -> Int { 1_000_000_001 + @owners.count_in(:a
 // A new form starts from 0. Any other change is refused unless it names the form's revision.
 pub spec fn Change.skips_no_revision(self) -> Bool { @action is not :register(_) or @revision == 0 }
 
+// What makes two requests for one revision of a form the same. The revision after SAME's number
+// doesn't count.
+spec fn Change.remembered_as(self) -> SavedAction {
+  match @action {
+    :register(birth) => :register(birth)
+    :correct(birth) => :correct(birth)
+    :decide(registrar, decision) => :decide(registrar, match decision {
+      :new => :new
+      :same(serial, _) => :same(serial)
+      :reject => :reject
+    })
+  }
+}
+
 // How many changes to this office's forms have been accepted.
 pub spec fn State.change_count(self, office: Code) -> Int { @history.count_in(:under(office)) }
 
@@ -96,13 +110,13 @@ spec fn State.refusal(self, change: Change, today: time.Date, quota: Int) -> Ref
       if @is_issued_elsewhere(id, form.birth) { :already_issued } else { none }
     }
     :decide(_, :reject) => if @is_merged_into(form) { :has_duplicates } else { none }
-    :decide(_, :same(serial)) => {
+    :decide(_, :same(serial, original_revision)) => {
       if not any other: FormId { other != id and @is_issued(other, serial) } {
         return :no_such_number
       }
 
       if any other: FormId {
-        @is_issued(other, serial) and @forms.row(other)?.revision != change.original_revision
+        @is_issued(other, serial) and @forms.row(other)?.revision != original_revision
       } {
         return :stale
       }
