@@ -53,20 +53,10 @@ pub fn resembles(a: Birth, b: Birth) -> Bool {
 // It doesn't matter which report arrives first.
 pub proof fn resemblance_is_mutual(a: Birth, b: Birth) { claim resembles(a, b) == resembles(b, a) }
 
-// Returns whether a correction can't have made these another child's details, which is when it only
-// moves the birth of a known parent's child. Resembling isn't enough, since small changes add up.
-pub fn is_same_child(a: Birth, b: Birth) -> Bool {
-  a == b or (a.named() is not :neither and Birth { ..a, place: b.place } == b)
-}
-
-// Returns whether a registrar may merge the two. That takes less than resembling, since a wrong
-// year or a mistyped parent is how a second report comes to be missed.
-pub fn are_related(a: Birth, b: Birth) -> Bool {
-  share_a_parent(a, b) or (a.date == b.date and a.place == b.place)
-}
-
 // The mother and the father may have been written in each other's places.
-fn share_a_parent(a: Birth, b: Birth) -> Bool { b.has_parent(a.mother) or b.has_parent(a.father) }
+pub fn share_a_parent(a: Birth, b: Birth) -> Bool {
+  b.has_parent(a.mother) or b.has_parent(a.father)
+}
 
 pub fn Birth.has_parent(self, parent: Parent?) -> Bool {
   parent is not none and (parent == @mother or parent == @father)

@@ -4,7 +4,7 @@ part privacy, state_spec
 import time
 import server/saved_state
 import server/store
-import ./birth { Birth, Code, are_related, is_same_child, resembles }
+import ./birth { Birth, Code, resembles, share_a_parent }
 import ./forms { Form, FormId, FormNumber, Forms, Mark, Revision, Search, Standing }
 import ./number { Serial }
 
@@ -577,18 +577,28 @@ fn State.correct(self, id: FormId, form: Form, birth: Birth) -> Form fails Refus
   if has_duplicates and birth.order != form.birth.order { fail :has_duplicates }
   if form.standing is :rejected { fail :form_rejected }
   if birth == form.birth { fail :no_change }
-  corrected = Form { ..form, birth, granted_birth_if_corrected: form.granted_birth() }
 
   // Comparing with the latest details would let small corrections add up to another child.
-  if not resembles(form.granted_birth(), birth) { return Form { ..corrected, standing: :held } }
+  granted_birth = form.granted_birth()
+  stays_issued = form.standing is :issued
+    and resembles(granted_birth, birth)
+    and (not has_duplicates or keeps_merges_trusted(form.birth, birth))
+    and not @is_suspected(id, birth, form)
+  standing: Standing = if stays_issued { :issued } else { :held }
+  Form { ..form, birth, standing, granted_birth_if_corrected: granted_birth }
+}
 
-  // If it may now describe another child, its duplicates have been merged with that child.
-  doubts_merge = has_duplicates and not is_same_child(form.birth, birth)
-  if doubts_merge or form.standing is not :issued or @is_suspected(id, birth, form) {
-    return Form { ..corrected, standing: :held }
-  }
+// Returns whether the forms that were merged with one can still be taken for its child after this
+// correction, which is when it only moves the birth of a known parent's child. Resembling isn't
+// enough, since small changes add up.
+fn keeps_merges_trusted(was: Birth, now: Birth) -> Bool {
+  was == now or (was.named() is not :neither and Birth { ..was, place: now.place } == now)
+}
 
-  corrected
+// A merge takes less than resembling, since a wrong year or a mistyped parent is how a second
+// report comes to be missed.
+fn share_a_parent_or_date_and_place(a: Birth, b: Birth) -> Bool {
+  share_a_parent(a, b) or (a.date == b.date and a.place == b.place)
 }
 
 fn State.decide(edit self, id: FormId, form: Form, decision: Decision) -> Form fails Refusal {
@@ -601,7 +611,7 @@ fn State.decide(edit self, id: FormId, form: Form, decision: Decision) -> Form f
       if original.revision != original_revision { fail :stale }
       if original.birth.order != form.birth.order { fail :other_order }
       if @has_duplicates(form) { fail :has_duplicates }
-      if not are_related(original.birth, form.birth) { fail :unrelated }
+      if not share_a_parent_or_date_and_place(original.birth, form.birth) { fail :unrelated }
       Form { ..form, standing: :duplicate(serial) }
     }
     :reject => {
@@ -643,12 +653,15 @@ fn State.issue(edit self, id: FormId, form: Form) -> Form fails Refusal {
     result.number() == (form.serial else (old self).next_serial())
   }
 
+  // A new serial is chosen before the check, since `full` ranks before `already_issued`. It's taken
+  // only after the check, since a refusal has to change nothing.
   serial = form.serial else Serial.of(number.first_serial + @owners.size()) else fail :full
   if @has_another_number(id, form.birth) { fail :already_issued }
-  if form.serial is not none { return Form { ..form, standing: :issued } }
+  if form.serial is none {
+    // The next serial is always free, so this insert can't panic.
+    prove if @is_valid() { @owners.row(serial) is none }
+    @owners.insert(serial, Owner { form: id })
+  }
 
-  // The next serial is always free, so this insert can't panic either.
-  prove if @is_valid() { @owners.row(serial) is none }
-  @owners.insert(serial, Owner { form: id })
   Form { ..form, standing: :issued, serial }
 }
