@@ -98,68 +98,6 @@ pub FormIndexes is store.Indexes<FormId, Form> {
 
 pub type Forms = store.Table<FormId, Form, store.InMemory, FormIndexes>
 
-// Returns the first `limit` of an office's forms whose marks are above `after`.
-pub fn marked_after(forms: Forms, office: Code, after: Mark, limit: u8) -> List<(FormId, Form)> {
-  claim result.size <= limit
-  claim every (id, form) in result {
-    id.0 == office and forms.row(id) == form and form.mark > after
-  }
-
-  claim every i in 0..result.size, j in 0..i { result[j].1.mark <= result[i].1.mark }
-  claim every id: FormId {
-    if id.0 == office
-        and forms.row(id) is some(form)
-        and form.mark > after
-        and not result.has((id, form)) {
-      result.size == limit and every (_, listed) in result { listed.mark <= form.mark }
-    }
-  }
-
-  walk = forms.all_by(it => it.mark).under(office).after((office, after))
-
-  // The index has each marked form under its mark, so the walk reaches every form that's wanted.
-  spec wanted = walk.plan.rows
-  prove every id: FormId {
-    if forms.row(id) is some(form) and form.mark > 0 {
-      forms.rows_with(it => it.mark, (id.0, form.mark)).get(id) is not none
-    }
-  }
-
-  prove every id: FormId {
-    if id.0 == office and forms.row(id) is some(form) and form.mark > after {
-      wanted.get(id) is not none
-    }
-  }
-
-  page = walk.limit(limit).to_list()
-
-  // The page follows the index, so it has every form whose mark is below its last one's.
-  spec ids = page.map(row => row.0)
-  prove every i in 0..page.size {
-    forms.row(ids[i]) == page[i].1 and ids[i].0 == office and page[i].1.mark > after
-  }
-
-  prove every id: FormId, at: Int {
-    if page.size > 0
-        and forms.rows_with(it => it.mark, (office, at)).get(id) is not none
-        and at > after
-        and at < page[page.size - 1].1.mark {
-      ids.has(id)
-    }
-  }
-
-  prove every i in 0..page.size, j in 0..i { page[j].1.mark <= page[i].1.mark }
-  prove every id: FormId {
-    if wanted.get(id) is not none and page.size < limit { ids.has(id) }
-  }
-
-  prove every id: FormId {
-    if ids.has(id) and forms.row(id) is some(form) { page.has((id, form)) }
-  }
-
-  page
-}
-
 // A search for other forms that may be reports of this birth.
 pub data Search {
   id: FormId,

@@ -1,5 +1,6 @@
 // The register, which is all that the desk saves, and the one way to change it.
 part privacy, state_spec
+part state/history, state/marks, state/queue, state/upgrade
 
 import time
 import server/saved_state
@@ -48,22 +49,6 @@ fn Action.saved(self) -> SavedAction {
 // A line of a form's history: an action, the day that it was accepted, and the standing that it
 // left. An issued form's number needn't be here, since it never gets another.
 pub data Entry { action: SavedAction, day: time.Date?, standing: Standing? }
-
-pub Entry is store.Row {
-  version = 2
-
-  // Older data has just the action, which tells the standing only if it's a decision.
-  fn upgrade(take old: SavedAction) -> Entry {
-    standing: Standing? = match old {
-      :register(_) | :correct(_) => none
-      :decide(_, :new) => :issued
-      :decide(_, :same(serial)) => :duplicate(serial)
-      :decide(_, :reject) => :rejected
-    }
-
-    Entry { action: old, day: none, standing }
-  }
-}
 
 // The form that a serial was issued to.
 data Owner { form: FormId }
@@ -131,63 +116,6 @@ pub State is saved_state.Stored {
   }
 }
 
-// `owners` agrees with the forms, and a duplicate has the birth order of its number's owner. The
-// serials in use are those below the next, and each form's next place in the history is free.
-pub spec fn State.is_valid(self) -> Bool {
-  (every serial: Serial {
-    match @owners.row(serial) {
-      some(owner) => @forms.row(owner.form)?.serial == serial and serial < @next_serial()
-      none => serial >= @next_serial()
-    }
-  })
-    and (every office: Code, form_number: FormNumber, revision: Revision {
-      if @history.row((office, form_number, revision)) is not none {
-        @forms.row((office, form_number)) is some(form) and revision < form.revision
-      }
-    })
-    and every id: FormId {
-      if @forms.row(id) is some(form) {
-        (if form.serial is some(serial) { @owners.row(serial)?.form == id })
-          and if form.standing is :duplicate(serial) {
-            @owners.row(serial) is some(owner)
-              and @forms.row(owner.form)?.birth.order == form.birth.order
-          }
-      }
-    }
-}
-
-// Each form has a mark that its office's count has reached, and that none of its other forms has.
-spec fn State.has_sound_marks(self) -> Bool {
-  (every id: FormId {
-    if @forms.row(id) is some(form) { 1 <= form.mark <= @change_count(id.0) }
-  })
-    and every a: FormId, b: FormId {
-      if a != b and a.0 == b.0 and @forms.row(a) is some(first) and @forms.row(b) is some(second) {
-        first.mark != second.mark
-      }
-    }
-}
-
-// Each revision has an entry. If that says "issued", the form has its number for good, so the line
-// that HISTORY words from the two never changes.
-spec fn State.has_whole_history(self) -> Bool {
-  every office: Code, form_number: FormNumber, revision: Revision {
-    if @forms.row((office, form_number)) is some(form) and revision < form.revision {
-      @history.row((office, form_number, revision)) is some(entry)
-        and if entry.standing == :issued { form.serial is not none }
-    }
-  }
-}
-
-// Each issued form resembles the birth that its number was last granted for.
-spec fn State.resembles_granted_births(self) -> Bool {
-  every id: FormId {
-    if @forms.row(id) is some(form) and form.standing is :issued {
-      resembles(form.granted_birth(), form.birth)
-    }
-  }
-}
-
 pub proof fn new_state_is_valid() {
   claim State {}.is_valid() and State {}.has_sound_marks() and State {}.has_whole_history()
   claim State {}.resembles_granted_births()
@@ -211,119 +139,6 @@ pub fn State.form(self, id: FormId) -> Form fails Refusal { @forms.get(id) else 
 // Returns the form that was issued this number as its own, whatever has happened to it since.
 pub fn State.owner(self, serial: Serial) -> FormId fails Refusal {
   @owners.get(serial)?.form else fail :no_such_number
-}
-
-// Lists up to `limit` held forms in order, from just past `after`.
-pub fn State.held(self, after: FormId?, limit: Size) -> List<FormId> {
-  @forms.all_by(it => it.held).after(after).limit(limit).keys()
-}
-
-// The same for the forms that this one may duplicate, and those that are merged with it.
-pub fn State.matches(self, id: FormId, after: FormId?, limit: Size) -> List<FormId> fails Refusal {
-  claim succeeds == (@forms.row(id) is not none)
-  claim if succeeds {
-    every other in result { @forms.row(other) is not none }
-  }
-
-  // A first page that isn't full has every form that resembles this one, whatever its standing.
-  claim if succeeds and after is none and result.size < limit {
-    every other: FormId {
-      if @are_alike(id, other) { result.has(other) }
-    }
-  }
-
-  form = @form(id)
-  var found = Search { id, birth: form.birth, after, limit }.run(@forms)
-  if form.serial is some(serial) {
-    found += @forms.all_with_key(it => it.original, serial).after(after).limit(limit).keys()
-  }
-
-  found.sort()
-  found.dedup()
-  found.truncate(limit)
-  found
-}
-
-// Lists up to `limit` of an office's forms whose marks are above `after`, lowest first.
-pub fn State.changes(self, office: Code, after: Mark, limit: u8) -> List<(FormId, Form)>
-    fails Refusal {
-  claim if after > @change_count(office) { fails :no_such_mark } else { succeeds }
-
-  // It lists only that office's forms, as they stand, in order.
-  claim if succeeds {
-    result.size <= limit
-      and (every (id, form) in result {
-        id.0 == office and @forms.row(id) == form and form.mark > after
-      })
-      and every i in 0..result.size, j in 0..i { result[j].1.mark <= result[i].1.mark }
-  }
-
-  // A form that it leaves out is on a later page, for an office that asks after a mark in this one.
-  claim if succeeds {
-    every id: FormId {
-      if id.0 == office
-          and @forms.row(id) is some(form)
-          and form.mark > after
-          and not result.has((id, form)) {
-        result.size == limit
-          and if @has_sound_marks() {
-            every (_, listed) in result { listed.mark < form.mark }
-          }
-      }
-    }
-  }
-
-  if after > @latest_mark(office) { fail :no_such_mark }
-  forms.marked_after(@forms, office, after, limit)
-}
-
-// Lists up to `limit` of a form's revisions that are above `after`, with what led to each.
-pub fn State.past(self, id: FormId, after: Revision, limit: u8) -> List<(Revision, Entry)>
-    fails Refusal {
-  // It lists just this form's entries, in order, until it's full or has reached the latest.
-  claim match @forms.row(id) {
-    some(form) => succeeds and result.size == min(max(form.revision - after, 0), limit)
-    none => fails :no_such_form
-  }
-
-  claim if succeeds {
-    every i in 0..result.size {
-      result[i].0 == after + i + 1 and @history.row((id.0, id.1, after + i)) == result[i].1
-    }
-  }
-
-  latest = @form(id).revision
-  var page = List<(Revision, Entry)>()
-  for revision in after..latest {
-    if page.size == limit { break }
-
-    // An entry is kept under the revision that it was applied to.
-    entry = @history.get((id.0, id.1, revision)) else panic("every revision has an entry")
-    page.push((revision + 1, entry))
-  }
-
-  page
-}
-
-// Each accepted change is one row of the history, so that's the office's count.
-fn State.latest_mark(self, office: Code) -> Mark { @history.count_under(office) }
-
-// Gives marks to up to `limit` forms that were saved without, and returns whether any are left.
-// They count as if each office's revisions had been made one form after another, so no request may
-// be accepted until all have theirs.
-pub fn State.mark_old_forms(edit self, limit: Size) -> Bool {
-  // It changes nothing but the marks of forms that have none.
-  claim identical(self, State { ..old self, forms: @forms })
-  claim every id: FormId {
-    is_same_but_for_first_mark((old @forms).row(id), @forms.row(id))
-  }
-
-  for id in @forms.all_by(it => it.unmarked).limit(limit).keys() {
-    mark = @history.all().under(id.0).through(id).count()
-    _ = @forms.update(id, form => { form.mark = mark })
-  }
-
-  @forms.all_by(it => it.unmarked).count() > 0
 }
 
 // Makes a change, unless it has been made already, and returns the form as it now is.

@@ -2,6 +2,68 @@
 // themselves, so a slip in an index or a search can't change a claim along with the code.
 part of state
 
+// ## The invariants
+// A new register has these, and every change keeps them, as state.stet claims.
+
+// `owners` agrees with the forms, and a duplicate has the birth order of its number's owner. The
+// serials in use are those below the next, and each form's next place in the history is free.
+pub spec fn State.is_valid(self) -> Bool {
+  (every serial: Serial {
+    match @owners.row(serial) {
+      some(owner) => @forms.row(owner.form)?.serial == serial and serial < @next_serial()
+      none => serial >= @next_serial()
+    }
+  })
+    and (every office: Code, form_number: FormNumber, revision: Revision {
+      if @history.row((office, form_number, revision)) is not none {
+        @forms.row((office, form_number)) is some(form) and revision < form.revision
+      }
+    })
+    and every id: FormId {
+      if @forms.row(id) is some(form) {
+        (if form.serial is some(serial) { @owners.row(serial)?.form == id })
+          and if form.standing is :duplicate(serial) {
+            @owners.row(serial) is some(owner)
+              and @forms.row(owner.form)?.birth.order == form.birth.order
+          }
+      }
+    }
+}
+
+// Each form has a mark that its office's count has reached, and that none of its other forms has.
+spec fn State.has_sound_marks(self) -> Bool {
+  (every id: FormId {
+    if @forms.row(id) is some(form) { 1 <= form.mark <= @change_count(id.0) }
+  })
+    and every a: FormId, b: FormId {
+      if a != b and a.0 == b.0 and @forms.row(a) is some(first) and @forms.row(b) is some(second) {
+        first.mark != second.mark
+      }
+    }
+}
+
+// Each revision has an entry. If that says "issued", the form has its number for good, so the line
+// that HISTORY words from the two never changes.
+spec fn State.has_whole_history(self) -> Bool {
+  every office: Code, form_number: FormNumber, revision: Revision {
+    if @forms.row((office, form_number)) is some(form) and revision < form.revision {
+      @history.row((office, form_number, revision)) is some(entry)
+        and if entry.standing == :issued { form.serial is not none }
+    }
+  }
+}
+
+// Each issued form resembles the birth that its number was last granted for.
+spec fn State.resembles_granted_births(self) -> Bool {
+  every id: FormId {
+    if @forms.row(id) is some(form) and form.standing is :issued {
+      resembles(form.granted_birth(), form.birth)
+    }
+  }
+}
+
+// ## Other terms
+
 // Whether another form resembles this birth. For a correction, `was` is the form just before it,
 // and that leaves out the forms that are merged with it, and the rejected ones that it resembled.
 spec fn State.has_lookalike(self, id: FormId, birth: Birth, was: Form?) -> Bool {
