@@ -140,6 +140,11 @@ spec fn Change.remembered_as(self) -> SavedAction {
   }
 }
 
+// Whether a request isn't a retransmission.
+spec fn State.is_new(self, change: Change) -> Bool {
+  @history.row((change.id.0, change.id.1, change.revision))?.action != change.remembered_as()
+}
+
 // How many changes to this office's forms have been accepted.
 pub spec fn State.change_count(self, office: Code) -> Int { @history.count_in(:under(office)) }
 

@@ -28,3 +28,20 @@ pub fn State.past(self, id: FormId, after: Revision, limit: u8) -> List<(Revisio
 
   page
 }
+
+// What `apply` does to the history, whatever the request. This is only proved, and never run.
+fn State.claims_on_history(edit self, change: Change, today: time.Date, quota: Int) -> Form
+    fails Refusal {
+  spec key = (change.id.0, change.id.1, change.revision)
+  spec is_new = (old self).is_new(change)
+
+  // An accepted change adds one entry to the history, with its day and the standing that it left.
+  claim @history.differs_only_at(old @history, key)
+  claim if succeeds and is_new {
+    (old @history).row(key) is none
+      and @history.row(key)
+        == Entry { action: change.remembered_as(), day: today, standing: result.standing }
+  }
+
+  @apply(change, today, quota)
+}

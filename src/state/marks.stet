@@ -4,6 +4,22 @@ part of state
 // Each accepted change is one row of the history, so that's the office's count.
 fn State.latest_mark(self, office: Code) -> Mark { @history.count_under(office) }
 
+// What `apply` does to marks, whatever the request. This is only proved, and never run.
+fn State.claims_on_marks(edit self, change: Change, today: time.Date, quota: Int) -> Form
+    fails Refusal {
+  spec is_new = (old self).is_new(change)
+
+  // Each accepted change adds one to its own office's count, which becomes the form's mark. So a
+  // form that changes is above every mark that its office has been told.
+  claim if succeeds and is_new { result.mark == (old self).change_count(change.id.0) + 1 }
+  claim every office: Code {
+    added = if succeeds and is_new and office == change.id.0 { 1 } else { 0 }
+    @change_count(office) == (old self).change_count(office) + added
+  }
+
+  @apply(change, today, quota)
+}
+
 // Lists up to `limit` of an office's forms whose marks are above `after`, lowest first.
 pub fn State.changes(self, office: Code, after: Mark, limit: u8) -> List<(FormId, Form)>
     fails Refusal {
