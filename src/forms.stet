@@ -1,7 +1,7 @@
-// The forms that offices have filed, and the search among them for reports of the same birth.
+// The forms that offices have filed, and their indexes.
 import time
 import server/store
-import ./birth { Birth, Code, Named, Parent, max_days_apart, resembles }
+import ./birth { Birth, Code }
 import ./number { Serial }
 
 pub type FormNumber = Int where 0 <= it
@@ -42,7 +42,7 @@ pub fn Form.granted_birth(self) -> Birth { @granted_birth_if_corrected else @bir
 // Returns the number that the form's office is given.
 pub fn Form.number(self) -> Serial? { @standing.number(@serial) }
 
-// The same for a form that has this standing, and whose own serial is `own`.
+// Returns the number that's given for a form with this standing, whose own serial is `own`.
 pub fn Standing.number(self, own: Serial?) -> Serial? {
   match self {
     :issued => own
@@ -51,17 +51,7 @@ pub fn Standing.number(self, own: Serial?) -> Serial? {
   }
 }
 
-// Returns whether a registrar's decision on the other form leaves it no reason to hold up this
-// one's corrections.
-fn Form.is_settled_with(self, other: Form) -> Bool {
-  match other.standing {
-    :duplicate(serial) => serial == @serial
-    :rejected => resembles(@birth, other.birth)
-    :issued | :held => false
-  }
-}
-
-// Every form in a range that a `Search` walks resembles the birth that it's looking for. So a
+// Every form in a range that search.stet walks resembles the birth that it's looking for. So a
 // search stays quick even if thousands of births share a date and a place.
 pub data FormIndexes {
   parent: store.Index<(Text, Int)>,             // a parent, and the form's slot
@@ -75,11 +65,11 @@ pub data FormIndexes {
 
 // Sorts the rejected forms apart from the rest, then by birth order, and then by day. It's one
 // number because the prover can follow a range of keys that have two parts, and not three.
-fn slot_for(birth: Birth, is_rejected: Bool) -> Int {
+pub fn slot_for(birth: Birth, is_rejected: Bool) -> Int {
   (if is_rejected { -birth.order } else { birth.order }) * 10_000_000 + birth.date.day_number()
 }
 
-fn Form.slot(self) -> Int { slot_for(@birth, @standing is :rejected) }
+pub fn Form.slot(self) -> Int { slot_for(@birth, @standing is :rejected) }
 
 pub FormIndexes is store.Indexes<FormId, Form> {
   fn add_keys(edit self, id: FormId, form: Form) {
@@ -97,206 +87,3 @@ pub FormIndexes is store.Indexes<FormId, Form> {
 }
 
 pub type Forms = store.Table<FormId, Form, store.InMemory, FormIndexes>
-
-// A search for other forms that may be reports of this birth.
-pub data Search {
-  id: FormId,
-  birth: Birth,
-  correcting: Form? = none,  // the form as it stands, if these details are to replace its own
-  after: FormId? = none,     // Only later forms are wanted.
-  limit: Int,
-  any_will_do: Bool = false,  // It needn't find the first ones in order, so it can stop at one.
-}
-
-fn Search.suspects(self, id: FormId, other: Form) -> Bool {
-  is_settled = @correcting is some(form) and form.is_settled_with(other)
-  id != @id and not is_settled and resembles(@birth, other.birth)
-}
-
-spec fn Search.is_suspect(self, forms: Forms, id: FormId) -> Bool {
-  forms.row(id) is some(other) and @suspects(id, other)
-}
-
-// Whether a search from the start has to find this form. The prover can't follow `after` within one
-// index key, so later pages are only tested.
-spec fn Search.wants(self, forms: Forms, id: FormId) -> Bool {
-  @after is none and @is_suspect(forms, id)
-}
-
-// Whether a search that has found these may leave out others. A form that's found twice counts
-// once, so this asks that no list shorter than `limit` could hold them all.
-spec fn Search.has_enough(self, found: [FormId]) -> Bool {
-  if @any_will_do and found.size > 0 { return true }
-  every page: [FormId] {
-    if every id in found { page.has(id) } { page.size >= @limit }
-  }
-}
-
-// Returns suspects in no order, and some of them more than once. It takes the first `limit` for
-// each index key, so they include the first `limit` of all, unless any will do.
-pub fn Search.run(self, forms: Forms) -> List<FormId> {
-  claim every other in result { @is_suspect(forms, other) }
-
-  // It misses none, unless it has found enough already.
-  claim every other: FormId {
-    if @wants(forms, other) { result.has(other) or @has_enough(result) }
-  }
-
-  @around(forms, is_rejected: false) + @around(forms, is_rejected: true)
-}
-
-// Searches either the rejected forms, or the rest.
-fn Search.around(self, forms: Forms, is_rejected: Bool) -> List<FormId> {
-  claim every other in result { @is_suspect(forms, other) }
-  claim every other: FormId {
-    if @wants(forms, other) and (forms.row(other)?.standing == :rejected) == is_rejected {
-      result.has(other) or @has_enough(result)
-    }
-  }
-
-  at = slot_for(@birth, is_rejected)
-  (first, last) = (at - max_days_apart, at + max_days_apart)
-  var found = List<FormId>()
-  if @birth.mother is some(parent) { found += @by_parent(forms, parent, first, last) }
-  if @birth.father is some(parent) { found += @by_parent(forms, parent, first, last) }
-  for named in Named.all {
-    if @birth.named().leaves_room_for(named) { found += @by_place(forms, at, named) }
-  }
-
-  found
-}
-
-// Only one day's forms are in the order of their ids, so this halves the range of slots until it
-// has each day on which the parent has any.
-fn Search.by_parent(self, forms: Forms, parent: Parent, first: Int, last: Int) -> List<FormId> {
-  proved require first <= last
-
-  claim terminates
-  decreases last - first
-  claim every other in result { @is_suspect(forms, other) }
-  claim every other: FormId {
-    if @wants(forms, other) and is_child(forms, other, parent, first, last) {
-      result.has(other) or @has_enough(result)
-    }
-  }
-
-  // A form that's being corrected already resembles this parent's rejected forms near its own date.
-  if @correcting is some(form) and form.birth.has_parent(parent) {
-    at = slot_for(form.birth, is_rejected: true)
-    if at - max_days_apart <= first and last <= at + max_days_apart { return [] }
-  }
-
-  if walk_children(forms, parent, first, last).limit(1).keys().is_empty() { return [] }
-  if first == last {
-    return @among(forms.all_with_key(it => it.parent, (parent, first)))
-  }
-
-  middle = first + (last - first) / 2
-
-  // allow(deep-input): a range of 361 days is halved at most nine times
-  earlier = @by_parent(forms, parent, first, middle)
-  if @any_will_do and not earlier.is_empty() { return earlier }
-  earlier + @by_parent(forms, parent, middle + 1, last)
-}
-
-type ParentWalk = store.Iter<FormId, Form, store.InMemory, store.ByIndex<(Text, Int)>>
-
-// Walks the forms that name this parent, and whose slot is from `first` to `last`.
-fn walk_children(forms: Forms, parent: Parent, first: Int, last: Int) -> ParentWalk {
-  claim every id: FormId {
-    if forms.row(id) is some(form)
-        and form.birth.has_parent(parent)
-        and first <= form.slot() <= last {
-      result.rows_left().get(id) is not none
-    }
-  }
-
-  walk = forms.all_by(it => it.parent).from((parent, first)).through((parent, last))
-  prove every id: FormId, at: Int {
-    if forms.rows_with(it => it.parent, (parent, at)).get(id) is not none and first <= at <= last {
-      walk.plan.rows.get(id) is not none
-    }
-  } by {
-    cases at == last
-  }
-
-  prove every id: FormId {
-    if forms.row(id) is some(form) and form.birth.has_parent(parent) {
-      forms.rows_with(it => it.parent, (parent, form.slot())).get(id) is not none
-    }
-  }
-
-  walk
-}
-
-fn Search.by_place(self, forms: Forms, slot: Int, named: Named) -> List<FormId> {
-  claim every other in result { @is_suspect(forms, other) }
-  claim every other: FormId {
-    if @wants(forms, other) and is_beside(forms, other, @birth.place, slot, named) {
-      result.has(other) or @has_enough(result)
-    }
-  }
-
-  // And it resembles the rejected forms that a search by its own date and place would find.
-  if @correcting is some(form)
-      and form.birth.place == @birth.place
-      and slot_for(form.birth, is_rejected: true) == slot
-      and form.birth.named().leaves_room_for(named) {
-    return []
-  }
-
-  @among(forms.all_with_key(it => it.place, (@birth.place, slot, named.name)))
-}
-
-type KeyWalk = store.Iter<FormId, Form, store.InMemory, store.ByIndex<FormId>>
-
-// Returns the first suspects among the forms that share an index key.
-fn Search.among(self, take walk: KeyWalk) -> List<FormId> {
-  spec rows = (old walk).plan.rows
-  proved require not walk.has_started and walk.plan.is_exact and not walk.plan.is_limited
-  proved require identical(walk.rows_left(), walk.plan.rows)
-
-  claim every id in result { rows.get(id) is some(form) and @suspects(id, form) }
-  claim every id: FormId {
-    if @after is none and rows.get(id) is some(form) and @suspects(id, form) {
-      result.has(id) or @has_enough(result)
-    }
-  }
-
-  if @after is some(last) { walk = walk.after(last) }
-  var found = List<FormId>()
-  for row in take walk {
-    // The walk gives no form twice, so `limit` forms are `limit` different ones.
-    invariant found.all_distinct(id => id)
-    invariant every id in found { _rest.rows_left().get(id) is none }
-    invariant every id: FormId {
-      if @after is none and rows.get(id) is some(form) and @suspects(id, form) {
-        found.has(id) or _rest.rows_left().get(id) is not none
-      }
-    }
-
-    if @suspects(row.key(), row.value()) { found.push(row.key()) }
-    if found.size >= @limit { break }
-  }
-
-  prove every page: [FormId] {
-    if every id in found { page.has(id) } { page.size >= found.size }
-  } by {
-    pigeonhole(found, id => id, page)
-  }
-
-  found
-}
-
-// Whether the form names this parent, and its slot is from `first` to `last`.
-spec fn is_child(forms: Forms, id: FormId, parent: Parent, first: Int, last: Int) -> Bool {
-  forms.row(id) is some(form) and form.birth.has_parent(parent) and first <= form.slot() <= last
-}
-
-// Whether the form has this place and slot, and names just these parents.
-spec fn is_beside(forms: Forms, id: FormId, place: Code, slot: Int, named: Named) -> Bool {
-  forms.row(id) is some(form)
-    and form.birth.place == place
-    and form.slot() == slot
-    and form.birth.named() == named
-}

@@ -8,8 +8,9 @@ import time
 import server/saved_state
 import server/store
 import ./birth { Birth, Code, resembles, share_a_parent }
-import ./forms { Form, FormId, FormNumber, Forms, Mark, Revision, Search, Standing }
+import ./forms { Form, FormId, FormNumber, Forms, Mark, Revision, Standing }
 import ./number { Serial }
+import ./search { Search }
 
 // An action as the history keeps it. That leaves out a merge's `original_revision`, so once a merge
 // has been made, a copy that gives another is still a retransmission.

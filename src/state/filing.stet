@@ -16,8 +16,8 @@ fn State.register(edit self, id: FormId, birth: Birth) -> Form fails Refusal {
 fn State.is_suspected(self, id: FormId, birth: Birth, correcting: Form?) -> Bool {
   claim result == @has_lookalike(id, birth, correcting)
 
-  search = Search { id, birth, correcting, limit: 1, any_will_do: true }
-  not search.run(@forms).is_empty()
+  suspects = Search { id, birth, correcting, limit: 1, any_will_do: true }.run(@forms)
+  not suspects.is_empty()
 }
 
 // A correction's date is checked too.
