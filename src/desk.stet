@@ -1,17 +1,18 @@
 // Answers one datagram. A change gets its reply only once it's on disk.
+part desk_spec, queries
+
 import error
 import time
 import server/rules
 import server/saved_state { Database }
 import ./access { Caller, Staff }
-import ./forms { Form, FormId }
+import ./birth { Code }
+import ./forms { Form, FormId, Mark, Revision }
+import ./number { Serial }
 import ./protocol { Malformed, Request }
 import ./state { Change, Refusal, State, database }
 
 const bangladesh_utc_offset = 6h
-
-// The extra one shows that there's another page.
-const rows_per_page = protocol.page_size + 1
 
 // Few enough for one change to the store.
 const forms_to_mark_at_once = 1000
@@ -75,47 +76,6 @@ pub fn respond(staff: Staff, datagram: [u8]) -> Text? {
   "{envelope.tag} {answer}\n"
 }
 
-// Who may send what, from the table in README.md.
-spec fn may_send(caller: Caller, request: Request) -> Bool {
-  match caller {
-    :office(own) => match request {
-      :register(id, _) | :correct(id, _, _) | :show(id) | :history(id, _) => id.0 == own
-      :changes(office, _) => office == own
-      :find(_) => true
-      else => false
-    }
-    :registrar(_) => request is :decide(_, _, _)
-      | :show(_)
-      | :find(_)
-      | :queue(_)
-      | :matches(_, _)
-      | :changes(_, _)
-      | :history(_, _)
-  }
-}
-
-// An office changes only its own forms, and a decision is a registrar's, made in their own name.
-pub spec fn may_make(caller: Caller, change: Change) -> Bool {
-  match change.action {
-    :register(_) | :correct(_) => caller == :office(change.id.0)
-    :decide(name, _) => caller == :registrar(name)
-  }
-}
-
-// The change that a request asks for, or none if it only reads.
-spec fn change_for(caller: Caller, request: Request) -> Change? {
-  match request {
-    :register(id, birth) => Change { id, revision: 0, action: :register(birth) }
-    :correct(id, revision, birth) => Change { id, revision, action: :correct(birth) }
-    :decide(id, revision, decision) => Change {
-      id,
-      revision,
-      action: :decide(caller.code(), decision),
-    }
-    :show(_) | :find(_) | :queue(_) | :matches(_, _) | :changes(_, _) | :history(_, _) => none
-  }
-}
-
 fn is_allowed(caller: Caller, request: Request) -> Bool {
   claim result == may_send(caller, request)
 
@@ -143,108 +103,16 @@ fn run(caller: Caller, request: Request) -> Text {
   claim every save returned answer { succeeds and result == answer }
   claim every save failed failure { fails failure }
 
-  // SHOW is answered from the form that it names, and from nothing else.
-  claim if may_send(caller, request) and request is :show(id) {
-    any Database<State>.state returned saved {
-      match saved.forms.row(id) {
-        some(form) => succeeds and result == protocol.describe_in_full(id, form)
-        none => fails Refusal.no_such_form
-      }
-    }
-  }
-
-  // FIND changes nothing. It gives the form that was issued the number to anyone who may SHOW it.
-  claim if request is :find(serial) {
+  // Any other request changes nothing, and is answered by its own function in queries.stet.
+  claim if may_send(caller, request) and change_for(caller, request) is none {
     save never called
       and any Database<State>.state returned saved {
-        every id: FormId {
-          if saved.is_valid()
-              and saved.was_issued(id, serial)
-              and may_send(caller, :show(id))
-              and saved.forms.row(id) is some(form) {
-            succeeds and result == protocol.describe_in_full(id, form)
-          }
-        }
-      }
-  }
-
-  // It says that there's no such number just when no form was ever issued it.
-  claim if request is :find(serial) {
-    any Database<State>.state returned saved {
-      if saved.is_valid() {
-        if any id: FormId { saved.was_issued(id, serial) } {
-          succeeds
+        if succeeds {
+          is_answer(saved.value, caller, request, result)
         } else {
-          fails Refusal.no_such_number
+          fails Refusal(reason) and is_refusal(saved.value, caller, request, reason)
         }
       }
-    }
-  }
-
-  // Of a number that isn't its own, an office learns only whether that many have been issued.
-  claim if request is :find(serial) and caller is :office(own) {
-    any Database<State>.state returned saved {
-      if saved.is_valid() and not any id: FormId { id.0 == own and saved.was_issued(id, serial) } {
-        if serial < saved.next_serial() {
-          succeeds and result == "ERR denied"
-        } else {
-          fails Refusal.no_such_number
-        }
-      }
-    }
-  }
-
-  // Unless the first page of MATCHES says that there are more, it shows every form that resembles
-  // the one that it names.
-  claim if may_send(caller, request) and request is :matches(id, none) and succeeds {
-    protocol.says_more(result)
-      or any Database<State>.state returned saved {
-        every other: FormId {
-          if saved.are_alike(id, other) and saved.forms.row(other) is some(form) {
-            protocol.has_line(result, protocol.describe_in_full(other, form))
-          }
-        }
-      }
-  }
-
-  // CHANGES is answered from what the register lists for that office, and from nothing else.
-  claim if may_send(caller, request) and request is :changes(office, after) and succeeds {
-    any Database<State>.state returned saved {
-      any State.changes(read_from, asked, from) returned rows {
-        identical(read_from, saved.value)
-          and asked == office
-          and from == after
-          and result == protocol.describe_changes(rows)
-      }
-    }
-  }
-
-  // Unless it says that there are more, it shows every one of the office's forms above the mark.
-  claim if may_send(caller, request) and request is :changes(office, after) {
-    any Database<State>.state returned saved {
-      succeeds == (after <= saved.change_count(office)) and every id: FormId {
-        if succeeds and id.0 == office and saved.forms.row(id) is some(form) and form.mark > after {
-          protocol.says_more(result)
-            or protocol.has_line(result, protocol.describe_change(id, form))
-        }
-      }
-    }
-  }
-
-  // HISTORY is answered from the form that it names and that form's entries, and from nothing else.
-  claim if may_send(caller, request) and request is :history(id, after) {
-    any Database<State>.state returned saved {
-      match saved.forms.row(id) {
-        some(form) => any State.past(read_from, asked, from) returned rows {
-          identical(read_from, saved.value)
-            and asked == id
-            and from == after
-            and succeeds
-            and result == protocol.describe_history(id, form, rows)
-        }
-        none => fails Refusal.no_such_form
-      }
-    }
   }
 
   if not is_allowed(caller, request) { return "ERR denied" }
@@ -253,23 +121,12 @@ fn run(caller: Caller, request: Request) -> Text {
     :correct(id, revision, birth) => save(Change { id, revision, action: :correct(birth) })
     :decide(id, revision, decision) =>
       save(Change { id, revision, action: :decide(caller.code(), decision) })
-    :show(id) => protocol.describe_in_full(id, database.state().form(id))
-    :find(serial) => {
-      state = database.state()
-      id = state.owner(serial)
-
-      // Numbers count up, so without this an office could read every other office's births.
-      if not is_allowed(caller, :show(id)) { return "ERR denied" }
-      protocol.describe_in_full(id, state.form(id))
-    }
-    :queue(after) => list((state, limit) => state.held(after, limit))
-    :matches(id, after) => list((state, limit) => state.matches(id, after, limit))
-    :changes(office, after) =>
-      protocol.describe_changes(database.state().changes(office, after, rows_per_page))
-    :history(id, after) => {
-      state = database.state()
-      protocol.describe_history(id, state.form(id), state.past(id, after, rows_per_page))
-    }
+    :show(id) => show(database.state(), id)
+    :find(serial) => find(database.state(), caller, serial)
+    :queue(after) => list_queue(database.state(), after)
+    :matches(id, after) => list_matches(database.state(), id, after)
+    :changes(office, after) => list_changes(database.state(), office, after)
+    :history(id, after) => list_history(database.state(), id, after)
   }
 }
 
@@ -293,18 +150,4 @@ fn save(change: Change) -> Text {
   })
 
   protocol.describe(change.id, form)
-}
-
-fn list(find: fn(State, Size) -> List<FormId> fails Refusal) -> Text {
-  state = database.state()
-  ids = find(state, rows_per_page)
-  rows = state.forms.get_all(ids)
-
-  // No form is dropped on its way to the page, as `run`'s claim about MATCHES needs.
-  prove every id in ids {
-    if state.forms.row(id) is some(form) { rows.has((id, form)) }
-  }
-
-  prove if every id in ids { state.forms.row(id) is not none } { rows.size == ids.size }
-  protocol.describe_page(rows)
 }

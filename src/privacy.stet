@@ -1,7 +1,7 @@
 // Proves how little an office's request can find out about other forms. Nothing calls this code.
-// The claims in desk.stet say that the reply is worded from this outcome alone, that SHOW reads
-// just the office's own form, how little FIND says of another's number, and that a request which
-// an office may not send is denied without a look at the register.
+// The claims in desk.stet say that the reply is worded from this outcome alone, and that a request
+// which an office may not send is denied without a look at the register. Those in queries.stet say
+// that SHOW reads just the office's own form, and how little FIND says of another's number.
 part of state
 
 type Outcome = accepted(Form) | refused(Refusal)

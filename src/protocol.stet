@@ -201,7 +201,8 @@ fn describe_entry(office: Code, own: Serial?, revision: Revision, entry: Entry) 
   }
 }
 
-pub fn describe_page(rows: [(FormId, Form)]) -> Text {
+// Words a page of QUEUE or MATCHES.
+pub fn describe_forms(rows: [(FormId, Form)]) -> Text {
   // Unless it says that there are more, it has a line for every one.
   claim says_more(result)
     or every (id, form) in rows { has_line(result, describe_in_full(id, form)) }

@@ -59,7 +59,7 @@ test "the longest page fits in a datagram" {
   rows = List.filled(page_size + 1, (id, form))
   entry = Entry { action: :register(birth), day: birth.date, standing: form.standing }
   history = describe_history(id, form, List.filled(page_size + 1, (form.revision, entry)))
-  for page in [describe_page(rows), describe_changes(rows), history] {
+  for page in [describe_forms(rows), describe_changes(rows), history] {
     expect "{long} {page}\n".size <= max_datagram_size
   }
 }

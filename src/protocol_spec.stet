@@ -1,4 +1,4 @@
-// What README.md says that datagrams mean, for the claims in protocol.stet and desk.stet. It calls
+// What README.md says that datagrams mean, for the claims about requests and replies. It calls
 // none of the code that reads or words them.
 part of protocol
 
