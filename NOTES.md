@@ -16,28 +16,16 @@
 13. Every accepted change has exactly one line of history, and that line never changes.
 
 ## Other rules
-- Birth order is the order within one delivery, so a single child is 1. A second report with the wrong order gets a number of its own. A registrar can reject it, but can't merge it until its office has corrected the order.
-- README.md's rule for a suspected duplicate, with its 180 days, applies within one office too. A second report that it misses gets a number, as when the year is wrong but possible, or the only parent's reference is mistyped or has lost a leading zero.
-- A refusal isn't remembered, so a late copy of a refused request is accepted if the reason has gone, as when a CORRECT overtakes its REGISTER. It's still made only once.
-- An office may learn what HELD and a new number tell it. With a made-up form it can find out whether a parent has a child on record near a date, and with about nine the exact day. It can then correct those forms, which holds them if they no longer resemble what was filed, and HISTORY shows a registrar what they said before. Only its quota limits this.
-- A number is a serial that counts up, and a check digit. It holds no date or place, since those can be corrected.
-- An office's FIND gets `ERR denied` if the number was issued to another office's form, even when one of its own is merged with that form. It gets `no_such_number` only if the number was never issued, so a real certificate is never called unknown. The difference tells it how many numbers have been issued, as rule 11 allows.
-- The first serial is 1000000001. A number below that is `bad_number` in FIND as in DECIDE, even if its check digit is right.
+- A number is a serial that counts up from 1000000001, and a check digit. It holds no date or place, since those can be corrected. A lower one is `bad_number`, even if its check digit is right.
+- A form can't give one reference for both parents. A reference's leading zeros count, and swapping the mother and the father is a change.
 - Requests are the same if they mean the same. The tag, the sender's address, spacing, the case of a code or a parent, and leading zeros in a form's number, a revision or an order don't count. Nor does the revision after SAME's number, once that merge has been made. The same decision from another registrar is `stale`.
-- A merge is `SAME number [revision]`, and is `stale` unless the number's form is at that revision, which is 1 if it's left out.
 - A registrar can decide any form, and not only a held one, so a mistake can be reversed. A form that's made NEW again gets its old number back.
-- Older data may have two ISSUED forms with one mother, date and order. Both stay so, and NEW on either gets `already_issued` while the other does.
 - A correction holds an issued form that then resembles an issued or held one, even if a registrar has told the two apart before.
-- Forms with different birth orders never resemble each other, so correcting an issued form's order holds it. So does correcting the date or the place of one whose number was granted with no parent named.
-- While a corrected form is held, those that are merged with it keep its number.
-- Correcting a held or merged form leaves it held. A HELD reply never has a number.
-- Later forms are compared with a form's latest details, whatever its standing.
-- Rejections in older data count too, but no form changes its standing when the data is opened.
-- Forms in older data get their marks once, as if each office's revisions had been made one form after another, in order of form number.
+- `future_date` and `old_date` rank after a malformed part and `denied`, and before every other error. `unrelated`, `already_issued`, `form_rejected` and `no_change` rank last, and `form_rejected` before `no_change`.
 - A mark or a revision after AFTER may have any number of digits. So a huge one gets `no_such_mark` or an empty list, and isn't malformed.
-- `old_date` ranks among the errors as `future_date` does. A form that's already on file with such a date can still be resent, shown, decided, and corrected to a good date, which holds it if that's over 180 days away.
-- `unrelated`, `already_issued`, `form_rejected` and `no_change` rank after every other error, and `form_rejected` before `no_change`. Swapping the mother and the father is a change.
-- A form can't give one reference for both parents.
 - An office's quota never stops a retransmission, a registrar or a request that only reads.
-- A full or failing disk gives `ERR try_again`. So does full memory, even to a registrar's decision, since the whole register is kept there.
-- Each office and each registrar has a token, which is sent unencrypted on a private network. Tokens are read at startup. The server won't start if an office and a registrar share one, but may with one that's short or has a space in it.
+- A full or failing disk gives `ERR try_again`.
+- Tokens are read at startup, and the server won't start if two names share one.
+- Older data may have two ISSUED forms with one mother, date and order. Both stay so, and NEW on either gets `already_issued` while the other does.
+- Older data may have a form that's dated before 1900. It can be resent, shown, decided, and corrected to a good date.
+- Forms in older data get their marks once, as if each office's revisions had been made one form after another, in order of form number.
